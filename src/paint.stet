@@ -3,6 +3,10 @@ import extra/tui { Color, Frame, Style }
 
 pub const sky: Color = :rgb(16, 28, 48)
 pub const water: Color = :rgb(30, 110, 170)
+pub const foam: Color = :rgb(240, 248, 255)
+pub const sand: Color = :rgb(214, 184, 122)
+pub const wet_sand: Color = :rgb(150, 126, 82)
+pub const faint: Color = :rgb(120, 140, 165)
 
 const eighths = [" ", "▁", "▂", "▃", "▄", "▅", "▆", "▇", "█"]
 
@@ -11,6 +15,11 @@ const eighths = [" ", "▁", "▂", "▃", "▄", "▅", "▆", "▇", "█"]
 pub fn fill_column(edit frame: Frame, column: Int, level: Int, color: Color) {
   for row in 0..frame.rows {
     filled = (level - 8 * (frame.rows - 1 - row)).clamp(0, 8)
-    frame.put(column, row, eighths[filled], Style { color, background: sky })
+    frame.put(column, row, eighths[filled], on_sky(color))
   }
 }
+
+// The row that a level falls in.
+pub fn row_of(frame: Frame, level: Int) -> Int { frame.rows - 1 - (level - 1).floor_div(8) }
+
+pub fn on_sky(color: Color) -> Style { Style { color, background: sky } }

@@ -6,6 +6,13 @@
 
 pub const ticks_per_second = 20
 
+// The tide falls from the start of the day until dusk.
+pub const dusk = 150 * ticks_per_second
+
+// The sandbar lies between these two distances.
+pub const bar_outside = 42
+pub const bar_inside = 18
+
 pub type Period = Int where 20 <= it <= 100
 pub type Height = Int where 0 <= it <= 5000
 
@@ -13,7 +20,10 @@ pub type Height = Int where 0 <= it <= 5000
 // makes sets and lulls.
 pub data Swell { period: Period, height: Height, phase: u8 = 0 }
 
-pub data Sea { swells: List<Swell> }
+// The tide, as the tallest crest that passes over the bar without breaking.
+pub data Tide { high: Height, low: Height } where low <= high
+
+pub data Sea { swells: List<Swell>, tide: Tide }
 
 // A sine wave, by Bhaskara's approximation, which needs only whole numbers.
 fn Swell.rise(self, along: Int) -> Int {
@@ -35,4 +45,35 @@ pub proof fn waves_roll_in_unchanged(sea: Sea, far: Int, near: Int, now: Int, la
   require later - now == far - near
 
   claim sea.height(near, later) == sea.height(far, now)
+}
+
+pub fn Sea.is_crest(self, distance: Int, now: Int) -> Bool {
+  here = @height(distance, now)
+  here > @height(distance - 1, now) and here >= @height(distance + 1, now)
+}
+
+// A crest that's taller than this breaks on the bar.
+pub fn Tide.limit(self, now: Int) -> Int {
+  claim @low <= result <= @high
+
+  @high - (@high - @low) * now.clamp(0, dusk) / dusk
+}
+
+// If a wave is breaking at this place, returns how much too tall it is for the tide.
+pub fn Sea.breaker(self, distance: Int, now: Int) -> Int? {
+  claim (result is not none)
+    == (bar_inside <= distance <= bar_outside
+      and @is_crest(distance, now)
+      and @height(distance, now) > @tide.limit(now))
+  claim if result is some(excess) { excess > 0 }
+
+  if distance < bar_inside or distance > bar_outside { return none }
+  excess = @height(distance, now) - @tide.limit(now)
+  if excess > 0 and @is_crest(distance, now) { excess } else { none }
+}
+
+pub proof fn the_tide_only_falls(tide: Tide, earlier: Int, later: Int) {
+  require earlier <= later
+
+  claim tide.limit(later) <= tide.limit(earlier)
 }

@@ -1,0 +1,117 @@
+// One canoe and its catch, from its wait outside the bar to the beach.
+import ./sea { Sea, bar_inside, bar_outside }
+
+// Every crossing starts this far from the beach.
+pub const waiting_distance = 60
+
+// A breaker takes one basket, and another for each time this much that it's too tall.
+const excess_per_basket = 250
+
+pub type Load = Int where 1 <= it <= 12
+
+pub type Stage = waiting | crossing(since: Int) | home(at: Int)
+
+// What a breaker washed overboard, and where.
+pub data Spill { at: Int, distance: Int, baskets: Int }
+
+pub type Canoe {
+  // The baskets that it came back with.
+  pub readonly load: Load,
+  pub readonly aboard: Size,
+  pub readonly lost: Size = 0,
+  pub readonly landed: Size = 0,
+  pub readonly stage: Stage = :waiting,
+  pub readonly last_spill: Spill? = none,
+}
+  // Every basket is counted once.
+  claim @landed + @lost + @aboard == @load
+  // The catch is landed all at once, on the beach.
+  claim if @stage is :home(_) { @aboard == 0 } else { @landed == 0 }
+  claim if @stage is :waiting { @lost == 0 }
+
+pub fn Canoe.new(load: Load) -> Canoe {
+  claim result.load == load and result.stage is :waiting
+
+  Canoe { load, aboard: load }
+}
+
+// How many ticks it takes to paddle ten meters. Spilling baskets doesn't change it, since the water
+// that comes aboard weighs as much.
+fn pace(load: Load) -> Int { 20 + 4 * load }
+
+// Where a canoe is after it has paddled for this many ticks.
+pub fn distance_after(load: Load, ticks: Int) -> Int {
+  max(waiting_distance - ticks * 10 / pace(load), 0)
+}
+
+// How many ticks after its signal a canoe first reaches this distance.
+pub fn ticks_to(load: Load, distance: Int) -> Int {
+  require 0 <= distance <= waiting_distance
+
+  claim distance_after(load, result) == distance
+  claim distance_after(load, result - 1) > distance or result == 0
+
+  ((waiting_distance - distance) * pace(load)).ceil_div(10)
+}
+
+pub proof fn heavier_takes_longer(light: Load, heavy: Load) {
+  require light < heavy
+
+  claim ticks_to(light, 0) < ticks_to(heavy, 0)
+  claim ticks_to(light, bar_inside - 1) - ticks_to(light, bar_outside)
+    < ticks_to(heavy, bar_inside - 1) - ticks_to(heavy, bar_outside)
+}
+
+pub fn Canoe.distance(self, now: Int) -> Int {
+  match @stage {
+    :waiting => waiting_distance
+    :crossing(since) => distance_after(@load, now - since)
+    :home(_) => 0
+  }
+}
+
+pub fn Canoe.start(edit self, now: Int) {
+  require @stage is :waiting
+
+  claim self == Canoe { ..old self, stage: :crossing(now) }
+
+  @stage = :crossing(now)
+}
+
+// If a breaker has reached the canoe in this tick, returns how much too tall it is. A canoe that
+// moves on with a crest is still in the same wave, so that doesn't count again.
+fn Canoe.new_breaker(self, waters: Sea, now: Int) -> Int? {
+  if waters.breaker(@distance(now - 1), now - 1) is not none { return none }
+  waters.breaker(@distance(now), now)
+}
+
+// Whether a breaking wave and the canoe are in the same place.
+pub spec fn Canoe.is_in_breaker(self, waters: Sea, now: Int) -> Bool {
+  waters.breaker(@distance(now), now) is not none
+}
+
+// Plays the tick that ends at `now`.
+pub fn Canoe.advance(edit self, waters: Sea, now: Int) {
+  claim @load == old @load and @lost >= old @lost
+  claim if not (old @stage is :crossing(_)) { self == old self }
+
+  // Catch is lost when a breaker meets the canoe, and at no other time.
+  claim (@lost > old @lost)
+    == (old @aboard > 0
+      and (old self).is_in_breaker(waters, now)
+      and not (old self).is_in_breaker(waters, now - 1))
+
+  // The crew is committed: whatever hits it, it gets home on time.
+  claim if old @stage is :crossing(since) {
+    @stage == if now - since >= ticks_to(@load, 0) { :home(now) } else { :crossing(since) }
+  }
+
+  if @stage is not :crossing(_) { return }
+  if @new_breaker(waters, now) is some(excess) and @aboard > 0 {
+    baskets = min(1 + excess / excess_per_basket, @aboard)
+    @last_spill = Spill { at: now, distance: @distance(now), baskets }
+    (@aboard, @lost) = (@aboard - baskets, @lost + baskets)
+  }
+
+  if @distance(now) == 0 { (@stage, @landed, @aboard) = (:home(now), @aboard, 0) }
+}
