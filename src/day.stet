@@ -1,0 +1,100 @@
+// One day's play: the sea, the clock and the fleet.
+import ./canoe { Canoe, Load }
+import ./market
+import ./sea { Sea, bar_inside, dusk }
+
+pub type Day { pub readonly sea: Sea, pub readonly canoes: List<Canoe>, pub readonly now: Size = 0 }
+
+pub data Tally { landed: Int = 0, lost: Int = 0, aboard: Int = 0, coins: Int = 0 }
+
+pub type Refusal = already_signaled | too_dark | gap_in_use
+
+pub fn Day.new(take waters: Sea, loads: [Load]) -> Day {
+  claim result.canoes.size == loads.size
+  claim every i in 0..loads.size { result.canoes[i].load == loads[i] }
+
+  Day { sea: waters, canoes: loads.map(load => Canoe.new(load)) }
+}
+
+// Whether a canoe has been signaled and isn't past the bar yet.
+pub fn Day.is_in_gap(self, boat: Canoe) -> Bool {
+  boat.stage is :crossing(_) and boat.distance(@now) >= bar_inside
+}
+
+// Why this canoe can't be signaled now, or none if it can.
+pub fn Day.refusal(self, index: Size) -> Refusal? {
+  require index < @canoes.size
+
+  if @canoes[index].stage is not :waiting { return :already_signaled }
+  if @now >= dusk { return :too_dark }
+  if @canoes.any(boat => @is_in_gap(boat)) { :gap_in_use } else { none }
+}
+
+pub fn Day.signal(edit self, index: Size) {
+  require index < @canoes.size
+
+  // A signal changes no wave, no clock and no other canoe.
+  claim @sea == old @sea and @now == old @now and @canoes.size == old @canoes.size
+  claim every i in 0..@canoes.size {
+    if i != index or old @canoes[i].stage is not :waiting { @canoes[i] == old @canoes[i] }
+  }
+
+  claim succeeds
+    == (old @canoes[index].stage is :waiting
+      and @now < dusk
+      and not (old @canoes).any(boat => (old self).is_in_gap(boat)))
+  claim if fails {
+    self == old self
+  } else {
+    @canoes[index].stage == :crossing(@now) and @canoes[index].aboard == old @canoes[index].load
+  }
+
+  if @refusal(index) is some(reason) { fail reason }
+  @canoes[index].start(@now)
+}
+
+pub fn Day.tick(edit self) {
+  claim @sea == old @sea and @now == old @now + 1 and @canoes.size == old @canoes.size
+  claim every i in 0..@canoes.size { @canoes[i].load == old @canoes[i].load }
+
+  // No basket is lost except from a canoe that's crossing the bar, in a wave that's breaking on it.
+  claim every i in 0..@canoes.size {
+    if @canoes[i].lost != old @canoes[i].lost {
+      old @canoes[i].stage is :crossing(_) and (old @canoes[i]).is_in_breaker(@sea, @now)
+    }
+  }
+
+  // A crew that has been signaled keeps going, and lands on time.
+  claim every i in 0..@canoes.size {
+    if old @canoes[i].stage is :crossing(since) {
+      is_due = @now - since >= canoe.ticks_to(@canoes[i].load, 0)
+      @canoes[i].stage == if is_due { :home(@now) } else { :crossing(since) }
+    } else {
+      @canoes[i] == old @canoes[i]
+    }
+  }
+
+  @now += 1
+  for edit boat in @canoes { boat.advance(@sea, @now) }
+}
+
+// A canoe that was signaled before dusk still finishes its crossing.
+pub fn Day.is_over(self) -> Bool {
+  @canoes.all(boat => boat.stage is :home(_) or (boat.stage is :waiting and @now >= dusk))
+}
+
+// A catch is sold as soon as it's on the beach.
+pub fn earnings(boat: Canoe) -> Int {
+  if boat.stage is :home(at) { boat.landed * market.price(at) } else { 0 }
+}
+
+pub fn Day.tally(self) -> Tally {
+  claim result.landed + result.lost + result.aboard == @canoes.sum(boat => boat.load)
+
+  Tally {
+    landed: @canoes.sum(boat => boat.landed),
+    lost: @canoes.sum(boat => boat.lost),
+    aboard: @canoes.sum(boat => boat.aboard),
+    coins: @canoes.sum(boat => earnings(boat)),
+  }
+}

@@ -1,0 +1,62 @@
+import ./sea { Swell, Tide }
+
+const calm = Sea { swells: [], tide: Tide { high: 1000, low: 1000 } }
+
+const rough = Sea {
+  swells: [Swell { period: 40, height: 800 }, Swell { period: 44, height: 700 }],
+  tide: Tide { high: 1200, low: 600 },
+}
+
+fn Day.wait(edit self, ticks: Int) {
+  for _ in 0..ticks { @tick() }
+}
+
+test "each catch sells at the price when it lands" {
+  var today = Day.new(calm, [4, 10])
+  today.signal(0)
+  today.wait(800)
+  expect today.tally() == Tally { landed: 4, aboard: 10, coins: 40 } and not today.is_over()
+
+  // The price is 9 at the signal, and 8 by the time that the canoe is home.
+  today.signal(1)
+  today.wait(360)
+  expect today.tally() == Tally { landed: 14, coins: 120 } and today.is_over()
+}
+
+test "the gap takes one canoe at a time" {
+  var today = Day.new(calm, [5, 5])
+  today.signal(0)
+  expect today.signal(0) fails :already_signaled
+  today.wait(171)
+  expect today.signal(1) fails :gap_in_use
+  today.wait(1)
+  today.signal(1)
+  expect today.canoes.map(boat => boat.distance(today.now)) == [17, 60]
+}
+
+test "at dusk a crossing finishes, and a waiting canoe keeps its catch" {
+  var today = Day.new(calm, [5, 7])
+  today.wait(dusk - 1)
+  today.signal(0)
+  today.wait(239)
+  expect today.signal(1) fails :too_dark
+  expect not today.is_over()
+  today.wait(1)
+  expect today.is_over() and today.tally() == Tally { landed: 5, aboard: 7, coins: 15 }
+}
+
+type Slot = Int where 0 <= it <= 2
+
+test "any signals leave the books balanced and the sea alone" (
+  loads: [Load; 3],
+  steps: List<(u8, Slot)>,
+) {
+  var today = Day.new(rough, loads)
+  for (ticks, index) in steps.first_items(20) {
+    today.wait(ticks)
+    today.signal(index) catch _ {}
+    tally = today.tally()
+    expect tally.landed + tally.lost + tally.aboard == loads[0] + loads[1] + loads[2]
+    expect today.sea == rough and today.canoes.count(boat => today.is_in_gap(boat)) <= 1
+  }
+}
