@@ -6,6 +6,8 @@ pub const water: Color = :rgb(30, 110, 170)
 pub const foam: Color = :rgb(240, 248, 255)
 pub const sand: Color = :rgb(214, 184, 122)
 pub const wet_sand: Color = :rgb(150, 126, 82)
+pub const hull: Color = :rgb(176, 104, 56)
+pub const gold: Color = :rgb(255, 204, 72)
 pub const faint: Color = :rgb(120, 140, 165)
 
 const eighths = [" ", "▁", "▂", "▃", "▄", "▅", "▆", "▇", "█"]

@@ -20,9 +20,36 @@ fn Screen.wait(edit self, ticks: Int) {
   }
 }
 
+fn Screen.press(edit self, keys: Str) {
+  @session.send_keys(keys)
+  _ = @text()
+}
+
+const left = "\x1b[D"
+const right = "\x1b[C"
+
 test "the waves move by themselves" {
   var screen = Screen.new()
   before = screen.text()
   screen.wait(10)
-  expect screen.app.now == 10 and screen.text() != before
+  expect screen.app.day.now == 10 and screen.text() != before
+}
+
+test "Space signals the chosen canoe, and a press while the gap is in use is forgotten" {
+  var screen = Screen.new()
+  screen.press("2  ")
+  expect screen.text().contains("Gannet must wait")
+  screen.wait(300)
+  expect screen.app.day.canoes.map(boat => boat.stage is :waiting) == [true, false, true]
+  expect screen.text().contains("Petrel lands")
+}
+
+test "the choice skips canoes that have gone, and wraps around" {
+  var screen = Screen.new()
+  screen.press("2 2")
+  expect screen.app.chosen == 2
+  screen.press(left)
+  expect screen.app.chosen == 0
+  screen.press(right + right + "5")
+  expect screen.app.chosen == 0
 }

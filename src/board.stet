@@ -1,0 +1,105 @@
+// The words and numbers around the pictures: the market, the tide, the fleet and the latest news.
+import extra/term_ui as ui
+import extra/tui { Run, Style }
+import ./canoe { Canoe }
+import ./day { Day }
+import ./market
+import ./sea { bar_inside, bar_outside, dusk, ticks_per_second }
+
+const names = ["Tern", "Petrel", "Gannet", "Heron", "Pelican"]
+
+// How long a spill or a landing stays in the status line.
+const news_ticks = 3 * ticks_per_second
+
+const plain = Style {}
+const muted = Style { dim: true }
+const good = Style { color: :green, bold: true }
+const bad = Style { color: :red, bold: true }
+const bright = Style { color: :yellow, bold: true }
+
+fn seconds(ticks: Int) -> Int { ticks.ceil_div(ticks_per_second) }
+
+fn baskets(count: Int) -> Text { count.with_noun("basket", "baskets") }
+
+pub fn conditions(today: Day) {
+  price = "Market {market.price(today.now)} a basket"
+  drop = market.ticks_until_drop(today.now).map(ticks => ", drops in {seconds(ticks)}s") else ""
+  limit = F64(today.sea.tide.limit(today.now)) / 1000.0
+  light = if today.now < dusk { "Dusk in {seconds(dusk - today.now)}s" } else { "Dark" }
+  ui.row(() => {
+    ui.label(price + drop, width: :fixed(34))
+    ui.label("Waves over {limit.to_fixed(2)} m break", width: :fill)
+    ui.label(light, style: if seconds(dusk - today.now) <= 20 { bad } else { plain })
+  })
+}
+
+pub fn tally_line(tally: day.Tally) -> Text {
+  "{tally.landed} landed · {tally.lost} lost · {tally.aboard} aboard · {tally.coins} coins"
+}
+
+pub fn fleet(today: Day, chosen: Size?) {
+  ui.row(() => {
+    for index, boat in today.canoes {
+      ui.column(width: :percent(20), () => card(today, boat, index, chosen == index))
+    }
+  })
+}
+
+fn card(today: Day, boat: Canoe, index: Size, is_chosen: Bool) {
+  title = Run { text: " {index + 1} {names[index]} ", style: Style { ..bright, reverse: true } }
+  ui.styled_text([if is_chosen { title } else { Run { ..title, style: plain } }], wraps: false)
+  marks = [
+    Run { text: " " + "●".repeat(boat.aboard), style: Style { color: :yellow } },
+    Run { text: "●".repeat(boat.landed), style: good },
+    Run { text: "×".repeat(boat.lost), style: bad },
+  ]
+  ui.styled_text(marks, wraps: false)
+  ui.label(" " + progress(today, boat), style: muted)
+}
+
+// For a waiting canoe, this is how long after a signal it would be on the bar.
+fn progress(today: Day, boat: Canoe) -> Text {
+  match boat.stage {
+    :waiting => {
+      enters = canoe.ticks_to(boat.load, bar_outside) / ticks_per_second
+      "on bar {enters}-{seconds(canoe.ticks_to(boat.load, bar_inside - 1))}s"
+    }
+    :crossing(_) => if today.is_in_gap(boat) { "committed" } else { "past the bar" }
+    :home(_) => "{day.earnings(boat)} coins"
+  }
+}
+
+// A spill or a landing that has just happened to this canoe.
+fn news_of(boat: Canoe, name: Str, now: Int) -> Run? {
+  if boat.stage is :home(at) and now - at < news_ticks {
+    text = "{name} lands {baskets(boat.landed)} for {day.earnings(boat)} coins."
+    return Run { text, style: if boat.lost == 0 { good } else { plain } }
+  }
+
+  if boat.last_spill is some(spill) and now - spill.at < news_ticks {
+    return Run { text: "A breaker catches {name}! {baskets(spill.baskets)} overboard.", style: bad }
+  }
+
+  none
+}
+
+pub fn status(today: Day, chosen: Size?) -> Run {
+  var latest: Run? = none
+  for index, boat in today.canoes {
+    // What happens on the bar matters more than what happens on the beach.
+    if latest is none or boat.stage is :crossing(_) {
+      latest = news_of(boat, names[index], today.now) else latest
+    }
+  }
+
+  if latest is some(news) { return news }
+  index = chosen else return Run { text: "Every canoe has had its signal." }
+  Run {
+    text: match today.refusal(index) {
+      none => "{names[index]} is watching for your signal."
+      some(:gap_in_use) => "{names[index]} must wait: the gap takes one canoe at a time."
+      some(:too_dark) => "It's too dark for {names[index]} to see a signal."
+      some(:already_signaled) => "{names[index]} has had its signal."
+    },
+  }
+}
