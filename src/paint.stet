@@ -8,6 +8,7 @@ pub const sand: Color = :rgb(214, 184, 122)
 pub const wet_sand: Color = :rgb(150, 126, 82)
 pub const hull: Color = :rgb(176, 104, 56)
 pub const gold: Color = :rgb(255, 204, 72)
+pub const warning: Color = :rgb(255, 96, 80)
 pub const faint: Color = :rgb(120, 140, 165)
 
 const eighths = [" ", "▁", "▂", "▃", "▄", "▅", "▆", "▇", "█"]

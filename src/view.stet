@@ -4,6 +4,7 @@ import ./app { App }
 import ./board
 import ./scene
 import ./sea
+import ./spyglass
 
 const tick = 1s / sea.ticks_per_second
 
@@ -12,6 +13,10 @@ pub fn show(edit app: App) {
   if ui.every("tick", tick) { app.tick() }
   ui.label(board.tally_line(app.day.tally()), align: :right)
   board.conditions(app.day)
+  ui.canvas(
+    height: :percent(25),
+    (edit frame) => spyglass.draw(edit frame, app.day.sea, app.day.now),
+  )
   ui.canvas((edit frame) => scene.draw(edit frame, app.day, app.chosen))
   board.fleet(app.day, app.chosen)
   ui.styled_text([board.status(app.day, app.chosen)], wraps: false)
