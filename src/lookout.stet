@@ -1,0 +1,44 @@
+// The old lookout, who never misreads the sea. She shows that a day can be won, sets the score to
+// beat, and calls the lulls for a beginner.
+import ./canoe { Canoe, Load }
+import ./day { Day }
+import ./sea { Sea, bar_inside, dusk }
+
+// She only calls a lull that would forgive a signal this many ticks late.
+const reaction_ticks = 15
+
+fn crosses_dry(waters: Sea, load: Load, start: Int) -> Bool {
+  var boat = Canoe.new(load)
+  boat.start(start)
+  for ticks in 1..canoe.ticks_to(load, bar_inside - 1) {
+    boat.advance(waters, start + ticks)
+    if boat.lost > 0 { return false }
+  }
+
+  true
+}
+
+// Whether she would signal this canoe now.
+pub fn calls(today: Day, index: Size) -> Bool {
+  if today.refusal(index) is not none or today.now + reaction_ticks >= dusk { return false }
+  for delay in 0..=reaction_ticks {
+    if not crosses_dry(today.sea, today.canoes[index].load, today.now + delay) { return false }
+  }
+
+  true
+}
+
+// Plays a day to its end. She takes the heaviest canoe first, and waits as long as it needs, so a
+// player who fits light ones into short lulls can do better.
+pub fn play(take today: Day) -> Day {
+  while not today.is_over() {
+    next = today.canoes.find_max_by(boat => if boat.stage is :waiting { boat.load } else { 0 })
+    if next is some(index) and calls(today, index) {
+      today.signal(index) catch _ { panic("she called a canoe that can't be signaled") }
+    }
+
+    today.tick()
+  }
+
+  today
+}

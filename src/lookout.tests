@@ -1,0 +1,34 @@
+import ./sea { Swell, Tide }
+
+const swells: List<Swell> = [Swell { period: 40, height: 800 }, Swell { period: 44, height: 700 }]
+const waters = Sea { swells, tide: Tide { high: 1200, low: 600 } }
+
+test "a signal within a moment of her call loses nothing" {
+  var today = Day.new(waters, [each(4, 12)]), calls_made = 0
+  while today.now < 440 {
+    if calls(today, 0) {
+      var obeyed = copy today
+      for _ in 0..(today.now % (reaction_ticks + 1)) { obeyed.tick() }
+      obeyed.signal(0)
+      while not obeyed.is_over() { obeyed.tick() }
+      expect obeyed.tally().lost == 0
+      calls_made += 1
+    }
+
+    today.tick()
+  }
+
+  expect 40 < calls_made < 300
+}
+
+test "she lands everything, heaviest first" {
+  played = play(Day.new(waters, [4, 9, 6]))
+  expect played.tally().landed == 19
+  by_arrival = played.canoes.sorted_by(boat => if boat.stage is :home(at) { at } else { 0 })
+  expect by_arrival.map(boat => boat.load) == [9, 6, 4]
+}
+
+test "she signals nobody into a sea with no lull" {
+  played = play(Day.new(Sea { swells, tide: Tide { high: 0, low: 0 } }, [9]))
+  expect played.now == dusk and played.tally() == day.Tally { aboard: 9 }
+}
