@@ -4,7 +4,8 @@ import ./sea { Sea, bar_inside, bar_outside }
 // Every crossing starts this far from the beach.
 pub const waiting_distance = 60
 
-// A breaker takes one basket, and another for each time this much that it's too tall.
+// A breaker takes two baskets, and one more for every 25 cm by which it's too tall.
+const least_toll = 2
 const excess_per_basket = 250
 
 pub type Load = Int where 1 <= it <= 12
@@ -108,7 +109,7 @@ pub fn Canoe.advance(edit self, waters: Sea, now: Int) {
 
   if @stage is not :crossing(_) { return }
   if @new_breaker(waters, now) is some(excess) and @aboard > 0 {
-    baskets = min(1 + excess / excess_per_basket, @aboard)
+    baskets = min(least_toll + excess / excess_per_basket, @aboard)
     @last_spill = Spill { at: now, distance: @distance(now), baskets }
     (@aboard, @lost) = (@aboard - baskets, @lost + baskets)
   }

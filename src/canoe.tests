@@ -23,7 +23,7 @@ fn lost_by_model(load: Load, waters: Sea, start: Int) -> Int {
       now = wave - distance
       is_canoe_here = 60 - (now - start) * 10 / (20 + 4 * load) == distance
       if is_canoe_here and height > waters.tide.limit(now) {
-        lost += 1 + (height - waters.tide.limit(now)) / 250
+        lost += 2 + (height - waters.tide.limit(now)) / 250
         break
       }
     }
@@ -61,9 +61,9 @@ test "waves that are just at the limit take nothing" {
 }
 
 test "each breaker takes its toll once, and a taller one takes more" {
-  // The canoe is on the bar from tick 123 to 292, and four crests overtake it there.
-  expect crossed(12, even_sea(999), 0).lost == 4
-  expect crossed(12, even_sea(750), 0).lost == 8
+  // This canoe is on the bar from tick 123 to 292, and four crests overtake it there.
+  expect crossed(12, even_sea(999), 0).lost == 8
+  expect crossed(12, even_sea(750), 0).lost == 12
 }
 
 test "a canoe that has lost everything still comes home" {

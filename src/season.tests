@@ -1,0 +1,50 @@
+// Signals each canoe as soon as the gap is free, without a look at the sea.
+fn play_blindly(take today: Day) -> day.Tally {
+  while not today.is_over() {
+    for index in 0..today.canoes.size {
+      today.signal(index) catch _ {}
+    }
+
+    today.tick()
+  }
+
+  today.tally()
+}
+
+test "every basket of a dealt day can be landed" {
+  number: DayNumber = each(1..=last_day)
+  dealt = deal(each(0, 1, -1, Int.max_value()), number)
+  tally = lookout.play(dealt.day).tally()
+  expect tally.landed == dealt.day.tally().aboard and tally.coins == dealt.par
+  expect dealt.day.now == 0 and dealt.day.canoes.size == plan(number).loads.size
+}
+
+// If a plan were too hard, `deal` could go on proposing days forever.
+test "nearly every proposed day can be won" {
+  set_time_limit(120s)
+  var rng = random.new(7), won = 0
+  today = plan(each(1..=last_day))
+  for _ in 0..10 {
+    if lookout.play(propose(today, edit rng)).tally().aboard == 0 { won += 1 }
+  }
+
+  expect won >= 8
+}
+
+test "a seed repeats its day, and another seed doesn't" {
+  expect deal(12, 3) == deal(12, 3)
+  expect deal(12, 3).day.sea != deal(13, 3).day.sea
+}
+
+test "reading the sea pays much better than ignoring it" {
+  set_time_limit(120s)
+  number: DayNumber = each(1..=last_day)
+  var careful = 0, blind = 0
+  for seed in 0..10 {
+    dealt = deal(seed, number)
+    careful += dealt.par
+    blind += play_blindly(dealt.day).coins
+  }
+
+  expect blind * 4 < careful * 3
+}
