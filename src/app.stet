@@ -1,24 +1,54 @@
 // The state of the interface, and what the player can do to it.
-import ./day { Day }
-import ./sea { Sea, Swell, Tide }
+import ./day { Day, Tally }
+import ./season { DayNumber }
+
+pub type Phase = briefing | playing | paused | evening
+
+pub data Outcome { number: DayNumber, tally: Tally, par: Int }
 
 pub type App {
+  pub readonly seed: Int,
+  pub readonly number: DayNumber,
   pub readonly day: Day,
+  pub readonly par: Int,
+  pub readonly phase: Phase = :briefing,
   // The canoe that the next signal is for, or none once they've all been signaled.
   pub readonly chosen: Size? = 0,
+  earlier: List<Outcome>,
 }
 
-pub fn App.new() -> App {
-  waters = Sea {
-    swells: [Swell { period: 40, height: 800 }, Swell { period: 44, height: 700 }],
-    tide: Tide { high: 1200, low: 600 },
-  }
+pub fn App.new(seed: Int, number: DayNumber, take earlier: List<Outcome> = []) -> App {
+  dealt = season.deal(seed, number)
+  App { seed, number, day: dealt.day, par: dealt.par, earlier }
+}
 
-  App { day: Day.new(waters, [4, 6, 9]) }
+// How each day has gone, including today as far as it has been played.
+pub fn App.outcomes(self) -> List<Outcome> {
+  if @phase is :briefing { return copy @earlier }
+  copy @earlier + [Outcome { number: @number, tally: @day.tally(), par: @par }]
+}
+
+pub fn App.play(edit self) {
+  if @phase is :briefing | :paused { @phase = :playing }
+}
+
+pub fn App.pause(edit self) {
+  if @phase is :playing { @phase = :paused }
+}
+
+// The same sea and the same catch come back, and the earlier try is forgotten.
+pub fn App.retry(edit self) { self = App.new(@seed, @number, @earlier) }
+
+pub fn App.next_day(edit self) {
+  require @phase is :evening and @number < season.last_day
+
+  self = App.new(@seed, @number + 1, @outcomes())
 }
 
 pub fn App.tick(edit self) {
-  if not @day.is_over() { @day.tick() }
+  if @phase is not :playing { return }
+  @day.tick()
+  if @day.is_over() { @phase = :evening }
 }
 
 fn App.is_waiting(self, index: Int) -> Bool { @day.canoes.get(index)?.stage == :waiting }

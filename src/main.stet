@@ -7,10 +7,20 @@ import screen_io { ScreenIo }
 import terminal
 import extra/term_ui as ui
 import ./app { App }
+import ./report
+import ./season
 import ./view
 
 // Read the swells, and signal each canoe home in a lull.
-data Options is cli.Cli {}
+data Options {
+  seed: Int?,                 // play the season with this number again
+  day: season.DayNumber = 1,  // start on this day, from 1 to 5
+}
+
+Options is cli.Cli {}
+
+// A fresh season's seed is short enough to pass on to a friend.
+const fresh_seeds = 100_000
 
 // How long the program has to finish after a signal such as SIGTERM.
 const time_to_stop = 5s
@@ -29,10 +39,15 @@ fn run_on_screen(edit app: App) -> ui.Ending {
 }
 
 fn main() -> u8 {
-  _ = cli.read<Options>("breakers") catch e { return cli.report(e) }
-  var app = App.new()
+  options = cli.read<Options>("breakers") catch e { return cli.report(e) }
+  var app = App.new(options.seed else Random.below(fresh_seeds), options.day)
   ending = run_on_screen(edit app) catch e {
     return io.report(1, "breakers: can't use the terminal: {e}")
+  }
+
+  if not app.outcomes().is_empty() {
+    Console.print("Waiting Beyond the Breakers, seed {app.seed}")
+    for line in report.ledger(app.outcomes()) { Console.print(line) }
   }
 
   match ending {

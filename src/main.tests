@@ -35,3 +35,21 @@ test "it says so if there's no terminal" {
   Terminal.attached = false
   expect main() == 1 and Log.lines.any(line => line.contains("can't use the terminal"))
 }
+
+test "quitting in the middle of a day counts the baskets still aboard" {
+  run_as_written()
+  Env.arguments = ["--seed", "1", "--day", "2"]
+  Stdin.after(1s, "\r")
+  Stdin.after(2s, "qq")
+  expect main() == 0
+
+  aboard = season.deal(1, 2).day.tally().aboard
+  rows = Stdout.out.utf8_lossy().lines().map(line => line.words().list().join(" "))
+  expect rows.any(row => row.ends_with("seed 1"))
+  expect rows.any(row => row.starts_with("2 Full nets 0 0 {aboard} 0 "))
+}
+
+test "a day that the season doesn't have is refused" {
+  Env.arguments = ["--day", each("0", "6", "x")]
+  expect main() == 2
+}

@@ -1,17 +1,42 @@
 // What the screen shows, and what each key does.
 import extra/term_ui as ui
+import extra/tui { Style }
 import ./app { App }
 import ./board
+import ./report
 import ./scene
 import ./sea
+import ./season
 import ./spyglass
 
 const tick = 1s / sea.ticks_per_second
 
+const dialog_width: ui.Length = :fixed(70)
+
+const instructions = [
+  "The canoes are back, and waiting outside the sandbar. Space signals one in, and then there's no turning back. Each breaker that meets it washes baskets overboard.",
+  "Its card says when it would be on the bar, such as 4-10s after your signal. The floats show the waves that are 7, 10 and 13s from the bar, and turn red for those that will break.",
+  "Don't wait too long: the tide is falling, and so is the price of fish.",
+]
+
 pub fn show(edit app: App) {
-  // `every` skips the beats that it misses, so a stalled terminal never jumps the game ahead.
-  if ui.every("tick", tick) { app.tick() }
-  ui.label(board.tally_line(app.day.tally()), align: :right)
+  beach(app)
+  match app.phase {
+    :briefing => briefing(edit app)
+    :playing => playing(edit app)
+    :paused => paused(edit app)
+    :evening => evening(edit app)
+  }
+}
+
+fn title(app: App) -> Text { "Day {app.number}: {season.plan(app.number).title}" }
+
+fn beach(app: App) {
+  ui.row(() => {
+    ui.label(title(app), style: Style { bold: true }, width: :fill)
+    ui.label(board.tally_line(app.day.tally()))
+  })
+
   board.conditions(app.day)
   ui.canvas(
     height: :percent(25),
@@ -20,16 +45,63 @@ pub fn show(edit app: App) {
   ui.canvas((edit frame) => scene.draw(edit frame, app.day, app.chosen))
   board.fleet(app.day, app.chosen)
   ui.styled_text([board.status(app.day, app.chosen)], wraps: false)
-  play_keys(edit app)
-  if ui.is_pressed(:char('q'), help: "quit") { ui.quit() }
-  ui.key_help()
+  if app.phase is :playing { ui.key_help() } else { ui.label("") }
 }
 
-fn play_keys(edit app: App) {
+fn playing(edit app: App) {
+  // `every` skips the beats that it misses, so a stalled terminal never jumps the game ahead.
+  if ui.every("tick", tick) { app.tick() }
   if ui.is_pressed(:char(' '), help: "signal") { app.signal() }
   if ui.is_pressed(:left, help: "previous canoe") { app.choose_next(-1) }
   if ui.is_pressed(:right, help: "next canoe") { app.choose_next(1) }
   for index, digit in "12345".char_list() {
     if ui.is_pressed(:char(digit)) { app.choose(index) }
   }
+
+  // q is next to 1 and 2, so it takes a second press to end a day.
+  if ui.is_pressed(:char('p'), help: "pause") or ui.is_pressed(:char('q'), help: "quit") {
+    app.pause()
+  }
+}
+
+// No dialog answers to Space, so that a late signal can't close one.
+fn dialog(heading: Str, children: fn()) {
+  ui.dialog(heading, heading, width: dialog_width, gap: 1, () => {
+    children()
+    if ui.is_pressed(:char('q'), help: "quit") { ui.quit() }
+    ui.key_help()
+  })
+}
+
+fn briefing(edit app: App) {
+  is_first = app.outcomes().is_empty()
+  dialog(if is_first { "Waiting Beyond the Breakers" } else { title(app) }, () => {
+    if is_first {
+      for paragraph in instructions { ui.text(paragraph) }
+    }
+
+    ui.text("{season.plan(app.number).advice} The old lookout would make {app.par} coins today.")
+    if ui.is_pressed(:enter, help: "begin") { app.play() }
+  })
+}
+
+fn paused(edit app: App) {
+  dialog("Paused", () => {
+    if ui.is_pressed(:char('p'), help: "go on") or ui.is_pressed(:enter) { app.play() }
+    if ui.is_pressed(:char('r'), help: "start the day again") { app.retry() }
+  })
+}
+
+fn evening(edit app: App) {
+  outcomes = app.outcomes()
+  is_last = app.number == season.last_day
+  dialog(if is_last { "The season is over" } else { "The end of day {app.number}" }, () => {
+    ui.text(report.verdict(outcomes[outcomes.size - 1]))
+    ui.column(() => {
+      for row, line in report.ledger(outcomes) { ui.label(line, style: Style { dim: row == 0 }) }
+    })
+
+    if not is_last and ui.is_pressed(:enter, help: "next day") { app.next_day() }
+    if ui.is_pressed(:char('r'), help: "try this day again") { app.retry() }
+  })
 }

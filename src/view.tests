@@ -1,10 +1,13 @@
 // A Session runs the view with no terminal.
+import ./canoe
+import ./lookout
 
 type Screen { app: App, session: ui.Session }
 
-fn Screen.new() -> Screen {
-  var screen = Screen { app: App.new(), session: ui.Session.new((80, 24)) }
-  _ = screen.text()
+// A day that has just begun.
+fn Screen.new(number: season.DayNumber = 1) -> Screen {
+  var screen = Screen { app: App.new(1, number), session: ui.Session.new((80, 24)) }
+  screen.press("\r")
   screen
 }
 
@@ -39,7 +42,7 @@ test "Space signals the chosen canoe, and a press while the gap is in use is for
   var screen = Screen.new()
   screen.press("2  ")
   expect screen.text().contains("Gannet must wait")
-  screen.wait(300)
+  screen.wait(canoe.ticks_to(screen.app.day.canoes[1].load, 0))
   expect screen.app.day.canoes.map(boat => boat.stage is :waiting) == [true, false, true]
   expect screen.text().contains("Petrel lands")
 }
@@ -52,4 +55,52 @@ test "the choice skips canoes that have gone, and wraps around" {
   expect screen.app.chosen == 0
   screen.press(right + right + "5")
   expect screen.app.chosen == 0
+}
+
+// Plays to the evening with the lookout's own signals, typed as keys.
+fn Screen.play_well(edit self) {
+  while @app.phase is :playing {
+    next = @app.day.canoes.find_max_by(boat => if boat.stage is :waiting { boat.load } else { 0 })
+    if next is some(index) and lookout.calls(@app.day, index) { @press("{index + 1} ") }
+    @wait(1)
+  }
+}
+
+test "a day played well matches the lookout, and Enter brings the next" {
+  set_time_limit(120s)
+  var screen = Screen.new()
+  screen.play_well()
+  expect screen.text().contains("Every basket is on the beach")
+  expect screen.app.day.tally().coins == screen.app.par
+
+  // A late signal mustn't close the report.
+  screen.press(" ")
+  expect screen.app.phase is :evening
+  screen.press("\r")
+  expect screen.text().contains("Full nets") and screen.app.outcomes().size == 1
+}
+
+test "the season ends after the last day, which can be tried again" {
+  set_time_limit(120s)
+  var screen = Screen.new(5)
+  morning = copy screen.app.day
+  screen.wait(sea.dusk)
+  screen.press("\r")
+  expect screen.text().contains("The season is over") and screen.text().contains("still at sea")
+  screen.press("r")
+  expect screen.app.day == morning and screen.app.outcomes().is_empty()
+}
+
+test "a pause stops the clock and the signals, and q asks before it quits" {
+  var screen = Screen.new()
+  morning = copy screen.app.day
+  screen.press(each("p", "q"))
+  screen.press(" ")
+  screen.wait(5)
+  expect screen.app.day == morning and not screen.session.has_quit()
+  screen.press("p")
+  screen.wait(5)
+  expect screen.app.day.now == 5
+  screen.press("qq")
+  expect screen.session.has_quit()
 }

@@ -1,0 +1,44 @@
+// The evening's reckoning, in words and as a table.
+import ./app { Outcome }
+import ./season
+
+pub fn verdict(outcome: Outcome) -> Text {
+  tally = outcome.tally
+  haul = if tally.aboard > 0 {
+    "Night has fallen with {tally.aboard.with_noun("basket", "baskets")} still at sea."
+  } else if tally.lost > 0 {
+    "The breakers took {tally.lost.with_noun("basket", "baskets")}."
+  } else {
+    "Every basket is on the beach."
+  }
+
+  "{haul} {praise(tally.coins, outcome.par)}"
+}
+
+fn praise(coins: Int, par: Int) -> Str {
+  if coins > par { return "You beat the old lookout!" }
+  if coins == par { return "The old lookout couldn't have done better." }
+  if coins * 10 >= par * 9 { return "The old lookout nods." }
+  if coins * 4 >= par * 3 { "The crews will trust you again." } else { "The crews are muttering." }
+}
+
+// A heading, a line for each day and, if there are several, their total.
+pub fn ledger(outcomes: [Outcome]) -> List<Text> {
+  var lines = List<Text>(), totals = [0; 5]
+  lines.push(line("Day", ["Landed", "Lost", "Aboard", "Coins", "Lookout"]))
+  for outcome in outcomes {
+    tally = outcome.tally
+    numbers = [tally.landed, tally.lost, tally.aboard, tally.coins, outcome.par]
+    lines.push(
+      line("{outcome.number} {season.plan(outcome.number).title}", numbers.map(n => "{n}"))
+    )
+    for at, number in numbers { totals[at] += number }
+  }
+
+  if outcomes.size > 1 { lines.push(line("Season", totals.map(n => "{n}"))) }
+  lines
+}
+
+fn line(title: Str, cells: [Text]) -> Text {
+  title.pad_end(18) + cells.map(cell => cell.pad_start(9)).join("")
+}
