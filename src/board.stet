@@ -3,7 +3,9 @@ import extra/term_ui as ui
 import extra/tui { Run, Style }
 import ./canoe { Canoe }
 import ./day { Day }
+import ./lookout
 import ./market
+import ./season { Sight }
 import ./sea { bar_inside, bar_outside, dusk, ticks_per_second }
 
 const names = ["Tern", "Petrel", "Gannet", "Heron", "Pelican"]
@@ -83,7 +85,14 @@ fn news_of(boat: Canoe, name: Str, now: Int) -> Run? {
   none
 }
 
-pub fn status(today: Day, chosen: Size?) -> Run {
+pub fn status(today: Day, chosen: Size?, sight: Sight) -> Run {
+  if sight is :coached and chosen is some(next) and lookout.calls(today, next) {
+    return Run {
+      text: " The old lookout: Now! Send {names[next]}! ",
+      style: Style { ..good, reverse: true },
+    }
+  }
+
   var latest: Run? = none
   for index, boat in today.canoes {
     // What happens on the bar matters more than what happens on the beach.
@@ -96,6 +105,7 @@ pub fn status(today: Day, chosen: Size?) -> Run {
   index = chosen else return Run { text: "Every canoe has had its signal." }
   Run {
     text: match today.refusal(index) {
+      none if sight is :coached => "The old lookout: Not yet. Watch the floats for a lull."
       none => "{names[index]} is watching for your signal."
       some(:gap_in_use) => "{names[index]} must wait: the gap takes one canoe at a time."
       some(:too_dark) => "It's too dark for {names[index]} to see a signal."

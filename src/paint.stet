@@ -26,3 +26,15 @@ pub fn fill_column(edit frame: Frame, column: Int, level: Int, color: Color) {
 pub fn row_of(frame: Frame, level: Int) -> Int { frame.rows - 1 - (level - 1).floor_div(8) }
 
 pub fn on_sky(color: Color) -> Style { Style { color, background: sky } }
+
+// Covers the columns to the left of `edge`, give or take a few, with drifting wisps.
+pub fn fog(edit frame: Frame, edge: Int, now: Int) {
+  style = Style { color: faint, background: :rgb(52, 66, 86) }
+  for row in 0..frame.rows {
+    drift = F64(now) / 40.0 + F64(row) * 2.3
+    for column in 0..edge + ((drift.sin() + 1.0) * 1.5).to_int_clamped(0, 3) {
+      is_thick = (F64(column) / 7.0 - drift).sin() > 0.4
+      frame.put(column, row, if is_thick { "░" } else { " " }, style)
+    }
+  }
+}

@@ -4,6 +4,7 @@ import ./canoe { Canoe, Spill, waiting_distance }
 import ./day { Day }
 import ./paint
 import ./sea { Sea, bar_inside, bar_outside }
+import ./season { Sight }
 
 // A larger terminal shows the same stretch of water, only bigger. Heights are from the bar's top.
 const farthest = 170
@@ -13,6 +14,9 @@ const highest = 5000
 
 // The still water is drawn this far above the bar, plus the tide's limit.
 const least_depth = 500
+
+// Fog hides everything beyond this distance.
+const fog_distance = 110
 
 // How many meters of white water follow a breaking crest.
 const foam_length = 7
@@ -52,7 +56,7 @@ fn water_level(frame: Frame, today: Day, column: Int) -> Int {
   level_of(frame, surface(today.sea, distance_at(frame, column), today.now))
 }
 
-pub fn draw(edit frame: Frame, today: Day, chosen: Size?) {
+pub fn draw(edit frame: Frame, today: Day, chosen: Size?, sight: Sight) {
   draw_sea(edit frame, today.sea, today.now)
   draw_queue(edit frame, today, chosen)
   for index, boat in today.canoes {
@@ -64,6 +68,9 @@ pub fn draw(edit frame: Frame, today: Day, chosen: Size?) {
   }
 
   draw_signaler(edit frame, today)
+  if sight is :foggy {
+    paint.fog(edit frame, column_of(frame, fog_distance), today.now)
+  }
 }
 
 fn draw_sea(edit frame: Frame, waters: Sea, now: Int) {

@@ -23,7 +23,7 @@ test "a canoe that loses catch is drawn in white water" {
     today.tick()
     if today.canoes[0].last_spill is some(spill) and spill.at == today.now {
       var frame = Frame.new((80, 12))
-      draw(edit frame, today, none)
+      draw(edit frame, today, none, :clear)
       rows = frame.text().lines().map(line => line.pad_end(400).char_list())
       column = column_of(frame, spill.distance)
       expect rows.any(row => row[column] == '1') and rows.any(row => row[column] is '▓' | '▒')

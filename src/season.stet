@@ -5,6 +5,9 @@ import ./day { Day }
 import ./lookout
 import ./sea { Height, Sea, Swell, Tide }
 
+// What the player has to go by. In fog, the floats and the open water are hidden.
+pub type Sight = coached | clear | foggy
+
 pub data Plan {
   title: Text,
   advice: Text,
@@ -13,15 +16,17 @@ pub data Plan {
   tide: Tide,
   // Each canoe comes back with this many baskets, or one more.
   loads: List<Load>,
+  sight: Sight = :clear,
 }
 
 pub const plans: List<Plan> = [
   Plan {
     title: "A gentle swell",
-    advice: "Two swells drift in and out of step, so sets and lulls take turns.",
+    advice: "Two swells drift in and out of step, so sets and lulls take turns. Today only, the old lookout will call the lulls for you.",
     heights: [800, 700, 0],
     tide: Tide { high: 1150, low: 850 },
     loads: [4, 6, 8],
+    sight: :coached,
   },
   Plan {
     title: "Full nets",
@@ -45,11 +50,12 @@ pub const plans: List<Plan> = [
     loads: [3, 5, 7, 9, 11],
   },
   Plan {
-    title: "The big catch",
-    advice: "Every canoe is low in the water, and the lulls are barely long enough.",
-    heights: [850, 750, 150],
-    tide: Tide { high: 1100, low: 700 },
-    loads: [6, 8, 9, 10, 11],
+    title: "Sea fog",
+    advice: "Fog has hidden the floats. The swells are regular again, so count the waves in each set and trust the rhythm.",
+    heights: [850, 750, 0],
+    tide: Tide { high: 1150, low: 750 },
+    loads: [5, 6, 8, 9, 11],
+    sight: :foggy,
   },
 ]
 

@@ -3,6 +3,7 @@
 import extra/tui { Frame, Style }
 import ./paint
 import ./sea { Sea, bar_outside, ticks_per_second }
+import ./season { Sight }
 
 // How long a wave takes to reach the bar from each float, in seconds, from left to right.
 const float_leads = [13, 10, 7]
@@ -52,11 +53,17 @@ pub proof fn no_breaker_comes_unannounced(
   claim if waters.breaker(place, later) is not none { will_break(waters, float, now) }
 }
 
-pub fn draw(edit frame: Frame, waters: Sea, now: Int) {
+pub fn draw(edit frame: Frame, waters: Sea, now: Int, sight: Sight) {
   width = frame.columns * 3 / 16
   for place, lead in float_leads {
     var window = Frame.new((width - 1, frame.rows))
-    draw_float(edit window, waters, now, lead)
+    if sight is :foggy {
+      paint.fog(edit window, window.columns, now)
+      window.put(0, 0, " {lead}s out: fog".pad_end(window.columns), paint.on_sky(paint.faint))
+    } else {
+      draw_float(edit window, waters, now, lead)
+    }
+
     frame.put_frame(place * width, 0, window)
   }
 

@@ -7,7 +7,7 @@ const waters = Sea {
 
 fn titles(now: Int) -> Text {
   var frame = Frame.new((80, 6))
-  draw(edit frame, waters, now)
+  draw(edit frame, waters, now, :clear)
   frame.text().lines()[0]
 }
 

@@ -32,6 +32,7 @@ pub fn show(edit app: App) {
 fn title(app: App) -> Text { "Day {app.number}: {season.plan(app.number).title}" }
 
 fn beach(app: App) {
+  sight = season.plan(app.number).sight
   ui.row(() => {
     ui.label(title(app), style: Style { bold: true }, width: :fill)
     ui.label(board.tally_line(app.day.tally()))
@@ -40,11 +41,11 @@ fn beach(app: App) {
   board.conditions(app.day)
   ui.canvas(
     height: :percent(25),
-    (edit frame) => spyglass.draw(edit frame, app.day.sea, app.day.now),
+    (edit frame) => spyglass.draw(edit frame, app.day.sea, app.day.now, sight),
   )
-  ui.canvas((edit frame) => scene.draw(edit frame, app.day, app.chosen))
+  ui.canvas((edit frame) => scene.draw(edit frame, app.day, app.chosen, sight))
   board.fleet(app.day, app.chosen)
-  ui.styled_text([board.status(app.day, app.chosen)], wraps: false)
+  ui.styled_text([board.status(app.day, app.chosen, sight)], wraps: false)
   if app.phase is :playing { ui.key_help() } else { ui.label("") }
 }
 
@@ -80,7 +81,7 @@ fn briefing(edit app: App) {
       for paragraph in instructions { ui.text(paragraph) }
     }
 
-    ui.text("{season.plan(app.number).advice} The old lookout would make {app.par} coins today.")
+    ui.text("{season.plan(app.number).advice} The score to beat is {app.par} coins.")
     if ui.is_pressed(:enter, help: "begin") { app.play() }
   })
 }

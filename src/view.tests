@@ -104,3 +104,24 @@ test "a pause stops the clock and the signals, and q asks before it quits" {
   screen.press("qq")
   expect screen.session.has_quit()
 }
+
+test "a beginner who obeys the lookout, half a second late, lands everything" {
+  set_time_limit(120s)
+  var screen = Screen.new()
+  while screen.app.phase is :playing {
+    if screen.text().contains("Now! Send") {
+      screen.wait(10)
+      screen.press(" ")
+    }
+
+    screen.wait(1)
+  }
+
+  expect screen.text().contains("Every basket is on the beach")
+}
+
+test "she's silent after the first day, and fog hides the floats on the last" {
+  var second = Screen.new(2), last = Screen.new(5)
+  expect second.text().contains("▲") and not second.text().contains("lookout")
+  expect not last.text().contains("▲") and last.text().contains("Waves at the bar")
+}
