@@ -11,6 +11,9 @@ import ./spyglass
 
 const tick = 1s / sea.ticks_per_second
 
+const least_columns = 76
+const least_rows = 20
+
 const dialog_width: ui.Length = :fixed(70)
 
 const instructions = [
@@ -20,6 +23,25 @@ const instructions = [
 ]
 
 pub fn show(edit app: App) {
+  ui.with_size((columns, rows) => {
+    if columns >= least_columns and rows >= least_rows {
+      game(edit app)
+    } else {
+      too_small(edit app)
+    }
+  })
+}
+
+// The day stays paused once the window is large again, so that nothing happens unseen.
+fn too_small(edit app: App) {
+  app.pause()
+  ui.text(
+    "The beach needs {least_columns} columns and {least_rows} rows. Make the window larger, or press q to quit."
+  )
+  if ui.is_pressed(:char('q')) { ui.quit() }
+}
+
+fn game(edit app: App) {
   beach(app)
   match app.phase {
     :briefing => briefing(edit app)

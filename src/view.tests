@@ -125,3 +125,48 @@ test "she's silent after the first day, and fog hides the floats on the last" {
   expect second.text().contains("▲") and not second.text().contains("lookout")
   expect not last.text().contains("▲") and last.text().contains("Waves at the bar")
 }
+
+test "a window that's too small pauses the day" {
+  var screen = Screen.new()
+  screen.session.resize(each((75, 24), (80, 19)))
+  expect screen.text().contains("Make the window larger")
+  screen.press(" ")
+  screen.wait(5)
+  screen.session.resize((80, 24))
+  expect screen.text().contains("Paused") and screen.app.day == App.new(1, 1).day
+}
+
+test "nothing is cut off in the smallest window" {
+  var screen = Screen { app: App.new(1, each(1..=5)), session: ui.Session.new((76, 20)) }
+  expect screen.text().contains("enter begin") and screen.text().contains("The canoes are back")
+  screen.press("\r")
+  expect not screen.text().contains("…") and screen.text().contains("q quit")
+}
+
+type Step = signal | previous | next | pause | enter | retry | wait(u8) | resize(u8, u8)
+
+test "no keys or sizes upset the count of baskets" (number: season.DayNumber, steps: List<Step>) {
+  set_time_limit(120s)
+  var screen = Screen.new(number)
+  for step in steps.first_items(25) {
+    match step {
+      :signal => screen.press(" ")
+      :previous => screen.press(left)
+      :next => screen.press(right)
+      :pause => screen.press("p")
+      :enter => screen.press("\r")
+      :retry => screen.press("r")
+      :wait(ticks) => for _ in 0..ticks { screen.app.tick() }
+      :resize(columns, rows) => screen.session.resize((columns, rows / 4))
+    }
+
+    _ = screen.text()
+    today = screen.app.day
+    tally = today.tally()
+    expect tally.landed + tally.lost + tally.aboard == today.canoes.sum(boat => boat.load)
+    expect match screen.app.chosen {
+      some(index) => today.canoes[index].stage is :waiting
+      none => today.canoes.all(boat => boat.stage is not :waiting)
+    }
+  }
+}

@@ -1,6 +1,6 @@
 // Types into the built program, PROGRAM, on a terminal of its own, and checks what it draws.
 //
-// Keep this to starting, a key or two and quitting. Test whole screens with a ui.Session.
+// It brings one canoe home in real time, and then quits.
 import exec
 import net
 import settings
@@ -28,8 +28,12 @@ fn main() {
   :started(child) = exec.start(program, options) else panic("it didn't start")
   terminal = Exec.stream(child, :input) else panic("it has no terminal")
   var screen = tui.Pane.new(80, 24, 0)
-  wait_for(terminal, edit screen, "█")
-  terminal.add("q".bytes)
+  wait_for(terminal, edit screen, "enter begin")
+  terminal.add("\r ".bytes)
+  wait_for(terminal, edit screen, "committed")
+  wait_for(terminal, edit screen, "Tern lands")
+  terminal.add("qq".bytes)
+  wait_for(terminal, edit screen, "Beyond the Breakers, seed")
 
   // Read to the end, since it can't end while the terminal's buffer is full.
   while tasks.limit_waits(10s, () => terminal.next()) is not none {}
