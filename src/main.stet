@@ -14,7 +14,7 @@ import ./view
 // Read the swells, and signal each canoe home in a lull.
 data Options {
   seed: Int?,                 // play the season with this number again
-  day: season.DayNumber = 1,  // start on this day, from 1 to 5
+  day: season.DayNumber = 1,  // start on this day
 }
 
 Options is cli.Cli {}

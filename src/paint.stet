@@ -38,3 +38,16 @@ pub fn fog(edit frame: Frame, edge: Int, now: Int) {
     }
   }
 }
+
+// Marks the height at which waves break, unless something at the level `above` is in the way.
+pub fn mark_limit(edit frame: Frame, column: Int, level: Int, above: Int) {
+  row = row_of(frame, level)
+  if row >= row_of(frame, above) { return }
+  mark = match (level - 1).floor_mod(8) {
+    0..=1 => "_"
+    2..=5 => "-"
+    else => "¯"
+  }
+
+  frame.put(column, row, mark, on_sky(faint))
+}

@@ -38,11 +38,12 @@ fn level_of(frame: Frame, height: Int) -> Int {
   (height - lowest) * 8 * frame.rows / (highest - lowest)
 }
 
+fn still_level(waters: Sea, now: Int) -> Int { least_depth + waters.tide.limit(now) }
+
 // Behind the bar the waves are drawn dying away, since nothing breaks there.
 fn surface(waters: Sea, distance: Int, now: Int) -> Int {
   share = distance.clamp(0, bar_inside)
-  least_depth
-    + waters.tide.limit(now)
+  still_level(waters, now)
     + waters.height(distance, now) * share * share / (bar_inside * bar_inside)
 }
 
@@ -94,6 +95,11 @@ fn draw_column(edit frame: Frame, column: Int, waters: Sea, now: Int) {
     max(sea_level, sand_level),
     if sand_level >= sea_level { paint.sand } else { paint.water },
   )
+
+  if distance >= bar_inside and column % 2 == 0 {
+    breaking_level = level_of(frame, still_level(waters, now) + waters.tide.limit(now))
+    paint.mark_limit(edit frame, column, breaking_level, above: sea_level)
+  }
 
   for row in paint.row_of(frame, sand_level - 4)..frame.rows {
     frame.put(column, row, "░", Style { color: paint.sand, background: paint.wet_sand })

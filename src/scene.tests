@@ -33,3 +33,11 @@ test "a canoe that loses catch is drawn in white water" {
 
   expect spills > 0
 }
+
+test "a dashed line over the open water shows how tall a wave can be" {
+  var frame = Frame.new((80, 12))
+  draw_sea(edit frame, Sea { ..waters, swells: [] }, 0)
+
+  // The limit is 3.9 m up a picture of 6 m, which is six eighths of the way up row 4.
+  expect frame.text().lines().find_where(line => line.starts_with("- - -")) == 4
+}

@@ -86,7 +86,7 @@ fn draw_float(edit frame: Frame, waters: Sea, now: Int, lead: Int) {
     here = distance + (middle - column) * window_meters / frame.columns
     level = float_level(frame, waters.height(here, now))
     paint.fill_column(edit frame, column, level, paint.water)
-    draw_limit(edit frame, column, limit_level, above: level)
+    paint.mark_limit(edit frame, column, limit_level, above: level)
   }
 
   last = latest_crests(waters, distance, now, 1).first()
@@ -98,19 +98,6 @@ fn draw_float(edit frame: Frame, waters: Sea, now: Int, lead: Int) {
     reading = "{(F64(crest.height) / 1000.0).to_fixed(1)}{if crest.breaks { "!" } else { " " }}"
     frame.put(frame.columns - reading.size, 0, reading, Style { ..paint.on_sky(color), bold: true })
   }
-}
-
-// Marks the height at which waves break, unless something at the level `above` is in the way.
-fn draw_limit(edit frame: Frame, column: Int, level: Int, above: Int) {
-  row = paint.row_of(frame, level)
-  if row >= paint.row_of(frame, above) { return }
-  mark = match (level - 1).floor_mod(8) {
-    0..=1 => "_"
-    2..=5 => "-"
-    else => "¯"
-  }
-
-  frame.put(column, row, mark, paint.on_sky(paint.faint))
 }
 
 fn log_level(frame: Frame, height: Int) -> Int { height * 8 * (frame.rows - 1) / tallest }
@@ -127,7 +114,7 @@ fn draw_log(edit frame: Frame, waters: Sea, now: Int) {
       level,
       if crest.breaks { paint.foam } else { paint.water },
     )
-    draw_limit(edit frame, column, log_level(frame, waters.tide.limit(now)), above: level)
+    paint.mark_limit(edit frame, column, log_level(frame, waters.tide.limit(now)), above: level)
   }
 
   frame.put(0, 0, " Waves at the bar, newest first", paint.on_sky(paint.faint))

@@ -19,7 +19,7 @@ const dialog_width: ui.Length = :fixed(70)
 const instructions = [
   "The canoes are back, and waiting outside the sandbar. Space signals one in, and then there's no turning back. Each breaker that meets it washes baskets overboard.",
   "Its card says when it would be on the bar, such as 4-10s after your signal. The floats show the waves that are 7, 10 and 13s from the bar, and turn red for those that will break.",
-  "Don't wait too long: the tide is falling, and so is the price of fish.",
+  "Crests above the dashed line break. Don't wait too long: the tide is falling, and so is the price of fish.",
 ]
 
 pub fn show(edit app: App) {
