@@ -11,3 +11,14 @@
 4. Once I've signaled a canoe, nothing stops it, hurries it or turns it back.
 5. A heavier canoe takes longer, the tide only falls, and the market never pays more for coming later.
 6. No day is rigged: with the right signals, every basket can be landed.
+
+## Other rules
+- A breaker takes 2 baskets, and 1 more for every 25 cm by which it's too tall. It meets a canoe when its crest reaches the canoe's middle.
+- Spilled baskets don't make a canoe faster, and an empty canoe still comes home.
+- A signal that's refused, because the gap is in use or it's dark, isn't remembered for later.
+- A catch sells as it lands: at 10 coins a basket for the first 40 seconds, and then 1 less at once and every 15 seconds after, down to 3.
+- Dusk comes after 150 seconds. A canoe that has been signaled by then finishes its crossing.
+- Behind the bar the waves are drawn dying away, and nothing breaks there.
+- The lookout calls the lulls on day 1 only, and a call stays good for 0.75 seconds. On day 5, fog hides the floats and the open water.
+- Trying a day again brings the same sea and catch, and replaces the earlier result.
+- The game pauses if the window gets too small. On a slow terminal it slows down, and never skips ahead.
