@@ -20,5 +20,6 @@
 - Dusk comes after 150 seconds. A canoe that has been signaled by then finishes its crossing.
 - Behind the bar the waves are drawn dying away, and nothing breaks there.
 - The lookout calls the lulls on day 1 only, and a call stays good for 0.75 seconds. On day 5, fog hides the floats and the open water.
+- A spill or a landing is announced for 3 seconds, beside any call of the lookout's. If both have just happened, the spill is shown.
 - Trying a day again brings the same sea and catch, and replaces the earlier result.
 - The game pauses if the window gets too small. On a slow terminal it slows down, and never skips ahead.

@@ -85,14 +85,7 @@ fn news_of(boat: Canoe, name: Str, now: Int) -> Run? {
   none
 }
 
-pub fn status(today: Day, chosen: Size?, sight: Sight) -> Run {
-  if sight is :coached and chosen is some(next) and lookout.calls(today, next) {
-    return Run {
-      text: " The old lookout: Now! Send {names[next]}! ",
-      style: Style { ..good, reverse: true },
-    }
-  }
-
+fn latest_news(today: Day) -> Run? {
   var latest: Run? = none
   for index, boat in today.canoes {
     // What happens on the bar matters more than what happens on the beach.
@@ -101,15 +94,32 @@ pub fn status(today: Day, chosen: Size?, sight: Sight) -> Run {
     }
   }
 
-  if latest is some(news) { return news }
-  index = chosen else return Run { text: "Every canoe has had its signal." }
-  Run {
-    text: match today.refusal(index) {
-      none if sight is :coached => "The old lookout: Not yet. Watch the floats for a lull."
-      none => "{names[index]} is watching for your signal."
-      some(:gap_in_use) => "{names[index]} must wait: the gap takes one canoe at a time."
-      some(:too_dark) => "It's too dark for {names[index]} to see a signal."
-      some(:already_signaled) => "{names[index]} has had its signal."
-    },
+  latest
+}
+
+// What the status line says when there's no call and no news.
+fn prompt(today: Day, chosen: Size?, sight: Sight) -> Text {
+  index = chosen else return "Every canoe has had its signal."
+  match today.refusal(index) {
+    none if sight is :coached => "Lookout: Not yet. Watch the floats for a lull."
+    none => "{names[index]} is watching for your signal."
+    some(:gap_in_use) => "{names[index]} must wait: the gap takes one canoe at a time."
+    some(:too_dark) => "It's too dark for {names[index]} to see a signal."
+    some(:already_signaled) => "{names[index]} has had its signal."
   }
+}
+
+// A lull can outlast a piece of news, so the lookout's call goes beside it and doesn't replace it.
+pub fn status(today: Day, chosen: Size?, sight: Sight) -> List<Run> {
+  news = latest_news(today)
+  if sight is :coached and chosen is some(next) and lookout.calls(today, next) {
+    call = Run {
+      text: " Lookout: Now! Send {names[next]}! ",
+      style: Style { ..good, reverse: true },
+    }
+
+    return if news is some(event) { [call, Run { text: " " }, event] } else { [call] }
+  }
+
+  [news else Run { text: prompt(today, chosen, sight) }]
 }

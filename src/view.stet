@@ -67,7 +67,7 @@ fn beach(app: App) {
   )
   ui.canvas((edit frame) => scene.draw(edit frame, app.day, app.chosen, sight))
   board.fleet(app.day, app.chosen)
-  ui.styled_text([board.status(app.day, app.chosen, sight)], wraps: false)
+  ui.styled_text(board.status(app.day, app.chosen, sight), wraps: false)
   if app.phase is :playing { ui.key_help() } else { ui.label("") }
 }
 

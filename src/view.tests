@@ -5,8 +5,8 @@ import ./lookout
 type Screen { app: App, session: ui.Session }
 
 // A day that has just begun.
-fn Screen.new(number: season.DayNumber = 1) -> Screen {
-  var screen = Screen { app: App.new(1, number), session: ui.Session.new((80, 24)) }
+fn Screen.new(number: season.DayNumber = 1, seed: Int = 1) -> Screen {
+  var screen = Screen { app: App.new(seed, number), session: ui.Session.new((80, 24)) }
   screen.press("\r")
   screen
 }
@@ -120,9 +120,35 @@ test "a beginner who obeys the lookout, half a second late, lands everything" {
   expect screen.text().contains("Every basket is on the beach")
 }
 
+test "a landing is announced even while she's calling the next canoe" {
+  // With these seeds, a lull lasts for all the time that Tern's landing is news.
+  var screen = Screen.new(seed: each(3, 738))
+  screen.press(" ")
+  for _ in 0..canoe.ticks_to(screen.app.day.canoes[0].load, 0) { screen.app.tick() }
+  expect screen.text().contains("Now! Send Petrel!") and screen.text().contains("Tern lands")
+}
+
+test "her call and a spill both fit in the smallest window" {
+  // Petrel and Gannet have the longest names of the first day.
+  var shown_together = 0
+  for seed in 0..20 {
+    var screen = Screen.new(seed: seed)
+    screen.session.resize((76, 20))
+    screen.press("2 ")
+    while screen.app.day.refusal(2) is not none { screen.app.tick() }
+    spill = screen.app.day.canoes[1].last_spill else continue
+    if screen.app.day.now - spill.at >= 3 * sea.ticks_per_second { continue }
+    expect screen.text().contains("A breaker catches Petrel!")
+    expect screen.text().contains("overboard.")
+    if screen.text().contains("Now! Send Gannet!") { shown_together += 1 }
+  }
+
+  expect shown_together > 0
+}
+
 test "she's silent after the first day, and fog hides the floats on the last" {
   var second = Screen.new(2), last = Screen.new(5)
-  expect second.text().contains("▲") and not second.text().contains("lookout")
+  expect second.text().contains("▲") and not second.text().lower_ascii().contains("lookout")
   expect not last.text().contains("▲") and last.text().contains("Waves at the bar")
 }
 
