@@ -9,8 +9,13 @@ pub data Tally { landed: Int = 0, lost: Int = 0, aboard: Int = 0, coins: Int = 0
 
 pub type Refusal = already_signaled | too_dark | gap_in_use
 
+// Whether nothing has happened yet.
+pub spec fn Day.is_morning(self) -> Bool {
+  @now == 0 and every boat in @canoes { boat.stage is :waiting }
+}
+
 pub fn Day.new(take waters: Sea, loads: [Load]) -> Day {
-  claim result.canoes.size == loads.size
+  claim result.sea == old waters and result.is_morning() and result.canoes.size == loads.size
   claim every i in 0..loads.size { result.canoes[i].load == loads[i] }
 
   Day { sea: waters, canoes: loads.map(load => Canoe.new(load)) }

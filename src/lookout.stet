@@ -31,6 +31,10 @@ pub fn calls(today: Day, index: Size) -> Bool {
 // Plays a day to its end. She takes the heaviest canoe first, and waits as long as it needs, so a
 // player who fits light ones into short lulls can do better.
 pub fn play(take today: Day) -> Day {
+  // She has the same sea and the same catch as the player.
+  claim result.sea == old today.sea and result.canoes.size == old today.canoes.size
+  claim every i in 0..result.canoes.size { result.canoes[i].load == old today.canoes[i].load }
+
   while not today.is_over() {
     next = today.canoes.find_max_by(boat => if boat.stage is :waiting { boat.load } else { 0 })
     if next is some(index) and calls(today, index) {

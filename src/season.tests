@@ -19,6 +19,16 @@ test "every basket of a dealt day can be landed" {
   expect dealt.day.now == 0 and dealt.day.canoes.size == plan(number).loads.size
 }
 
+test "a proposal on which she leaves baskets aboard is passed over" {
+  // Only about one first proposal in a few thousand is like this.
+  var rng = random.stream(816, 3)
+  rigged = propose(plan(3), edit rng)
+  expect lookout.play(rigged).tally().aboard > 0
+
+  dealt = deal(816, 3).day
+  expect lookout.play(dealt).tally().landed == dealt.tally().aboard
+}
+
 // If a plan were too hard, `deal` could go on proposing days forever.
 test "nearly every proposed day can be won" {
   set_time_limit(120s)
