@@ -16,6 +16,14 @@ pub type App {
   pub readonly chosen: Size? = 0,
   earlier: List<Outcome>,
 }
+  // Whatever has been pressed, the sea and the score to beat are the ones that the seed dealt.
+  claim @day.sea == season.deal(@seed, @number).day.sea
+  claim @par == season.deal(@seed, @number).par
+  claim every method { @seed == old @seed }
+  // Only going on to the next day changes the season's earlier results.
+  claim every method except [next_day] { @number == old @number and @earlier == old @earlier }
+  // Only the clock and a signal touch a day that's under way.
+  claim every method except [tick, signal, retry, next_day] { @day == old @day }
 
 pub fn App.new(seed: Int, number: DayNumber, take earlier: List<Outcome> = []) -> App {
   dealt = season.deal(seed, number)
@@ -37,15 +45,29 @@ pub fn App.pause(edit self) {
 }
 
 // The same sea and the same catch come back, and the earlier try is forgotten.
-pub fn App.retry(edit self) { self = App.new(@seed, @number, @earlier) }
+pub fn App.retry(edit self) {
+  claim @day == season.deal(@seed, @number).day and @phase is :briefing
+
+  self = App.new(@seed, @number, @earlier)
+}
 
 pub fn App.next_day(edit self) {
   require @phase is :evening and @number < season.last_day
+
+  claim @number == old @number + 1 and @day == season.deal(@seed, @number).day
+  claim @earlier
+    == old @earlier + [Outcome { number: old @number, tally: (old @day).tally(), par: old @par }]
 
   self = App.new(@seed, @number + 1, @outcomes())
 }
 
 pub fn App.tick(edit self) {
+  claim if old @phase is :playing {
+    @day.now == old @day.now + 1 and @phase == if @day.is_over() { :evening } else { :playing }
+  } else {
+    self == old self
+  }
+
   if @phase is not :playing { return }
   @day.tick()
   if @day.is_over() { @phase = :evening }
@@ -69,6 +91,16 @@ pub fn App.choose_next(edit self, step: Int) {
 // A signal that's refused isn't remembered, so no canoe starts at a moment that wasn't chosen. The
 // status line already says why it can't go.
 pub fn App.signal(edit self) {
+  // It takes no time, and starts the chosen canoe and no other.
+  claim @day.now == old @day.now and @day.canoes.size == old @day.canoes.size
+  claim every i in 0..@day.canoes.size {
+    if old @chosen == i and (old @day).refusal(i) is none {
+      @day.canoes[i].stage == :crossing(@day.now)
+    } else {
+      @day.canoes[i] == old @day.canoes[i]
+    }
+  }
+
   index = @chosen else return
   if @day.refusal(index) is not none { return }
   @day.signal(index) catch _ { panic("a signal with no refusal was refused") }
