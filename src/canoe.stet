@@ -91,6 +91,45 @@ pub spec fn Canoe.is_in_breaker(self, waters: Sea, now: Int) -> Bool {
   waters.breaker(@distance(now), now) is not none
 }
 
+// Whether the canoe has just come into a breaking wave.
+pub spec fn Canoe.is_struck(self, waters: Sea, now: Int) -> Bool {
+  @is_in_breaker(waters, now) and not @is_in_breaker(waters, now - 1)
+}
+
+// The baskets that the tick ending at `now` should cost. The numbers are from NOTES.md, and not the
+// code's constants, so that one slip can't change both.
+pub spec fn Canoe.toll(self, waters: Sea, now: Int) -> Int {
+  if not @is_struck(waters, now) { return 0 }
+  too_tall_by = waters.height(@distance(now), now) - waters.tide.limit(now)
+  min(2 + too_tall_by / 250, @aboard)
+}
+
+// The water that the canoe is in, named by where that water was at time 0.
+spec fn Canoe.wave(self, now: Int) -> Int { @distance(now) + now }
+
+// A canoe never turns back, and never outruns the water, so every wave passes under it in turn.
+pub proof fn waves_overtake_in_order(boat: Canoe, earlier: Int, later: Int) {
+  require earlier <= later
+
+  claim boat.distance(later) <= boat.distance(earlier)
+  claim boat.wave(earlier) <= boat.wave(later)
+}
+
+pub proof fn no_wave_strikes_twice(boat: Canoe, waters: Sea, earlier: Int, later: Int) {
+  require earlier < later
+
+  claim if boat.is_struck(waters, earlier) and boat.is_struck(waters, later) {
+    boat.wave(earlier) != boat.wave(later)
+  }
+}
+
+// A breaker is only let off if it's the same wave as in the tick before.
+pub proof fn no_breaker_is_let_off(boat: Canoe, waters: Sea, now: Int) {
+  claim if boat.is_in_breaker(waters, now) and not boat.is_struck(waters, now) {
+    boat.wave(now) == boat.wave(now - 1)
+  }
+}
+
 // Plays the tick that ends at `now`.
 pub fn Canoe.advance(edit self, waters: Sea, now: Int) {
   claim @load == old @load and @lost >= old @lost
@@ -101,6 +140,14 @@ pub fn Canoe.advance(edit self, waters: Sea, now: Int) {
     == (old @aboard > 0
       and (old self).is_in_breaker(waters, now)
       and not (old self).is_in_breaker(waters, now - 1))
+
+  // It loses that wave's toll, and the spill that the player is shown is the one that happened.
+  claim @lost == old @lost + (old self).toll(waters, now)
+  claim if @lost > old @lost {
+    @last_spill == Spill { at: now, distance: (old self).distance(now), baskets: @lost - old @lost }
+  } else {
+    @last_spill == old @last_spill
+  }
 
   // The crew is committed: whatever hits it, it gets home on time.
   claim if old @stage is :crossing(since) {

@@ -69,6 +69,11 @@ pub fn Day.tick(edit self) {
     }
   }
 
+  // Nor is any canoe spared, by day or after dusk.
+  claim every i in 0..@canoes.size {
+    @canoes[i].lost == old @canoes[i].lost + (old @canoes[i]).toll(@sea, @now)
+  }
+
   // A crew that has been signaled keeps going, and lands on time.
   claim every i in 0..@canoes.size {
     if old @canoes[i].stage is :crossing(since) {
