@@ -4,6 +4,34 @@ import ./market
 import ./sea { Sea, bar_inside, dusk }
 
 pub type Day { pub readonly sea: Sea, pub readonly canoes: List<Canoe>, pub readonly now: Size = 0 }
+  // The gap takes one canoe at a time.
+  claim every i in 0..@canoes.size {
+    every j in 0..i {
+      not (is_outside(@canoes[i], @now) and is_outside(@canoes[j], @now))
+    }
+  }
+  // These also bind any action that's added later. None changes the sea or the catch, or stops,
+  // hurries or turns back a canoe.
+  claim every method { @sea == old @sea and @canoes.size == old @canoes.size }
+  claim every method {
+    every i in 0..@canoes.size {
+      @canoes[i].load == old @canoes[i].load and keeps_course(old @canoes[i], @canoes[i], @now)
+    }
+  }
+
+// Whether a canoe has been signaled, and hasn't yet had the time that it needs to clear the bar.
+spec fn is_outside(boat: Canoe, now: Int) -> Bool {
+  boat.stage is :crossing(since) and now - since < canoe.ticks_to(boat.load, bar_inside - 1)
+}
+
+spec fn keeps_course(before: Canoe, after: Canoe, now: Int) -> Bool {
+  match before.stage {
+    :waiting => after == before or after.stage == :crossing(now)
+    :crossing(since) => after.stage == before.stage
+      or (after.stage == :home(now) and now - since >= canoe.ticks_to(before.load, 0))
+    :home(_) => after == before
+  }
+}
 
 pub data Tally { landed: Int = 0, lost: Int = 0, aboard: Int = 0, coins: Int = 0 }
 
@@ -95,11 +123,16 @@ pub fn Day.is_over(self) -> Bool {
 
 // A catch is sold as soon as it's on the beach.
 pub fn earnings(boat: Canoe) -> Int {
+  // Nothing is paid for a basket that was lost or is still aboard.
+  claim boat.landed <= result <= boat.landed * market.best_price
+
   if boat.stage is :home(at) { boat.landed * market.price(at) } else { 0 }
 }
 
 pub fn Day.tally(self) -> Tally {
   claim result.landed + result.lost + result.aboard == @canoes.sum(boat => boat.load)
+  claim result.landed == @canoes.sum(boat => boat.landed)
+  claim result.lost == @canoes.sum(boat => boat.lost)
 
   Tally {
     landed: @canoes.sum(boat => boat.landed),

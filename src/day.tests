@@ -45,6 +45,15 @@ test "at dusk a crossing finishes, and a waiting canoe keeps its catch" {
   expect today.is_over() and today.tally() == Tally { landed: 5, aboard: 7, coins: 15 }
 }
 
+test "breakers still take their toll after dusk, and only what's landed is paid for" {
+  waters = Sea { swells: [Swell { period: 40, height: 1000 }], tide: Tide { high: 999, low: 999 } }
+  var today = Day.new(waters, [12, 3])
+  today.wait(dusk - 40)
+  today.signal(0)
+  while not today.is_over() { today.tick() }
+  expect today.tally() == Tally { landed: 4, lost: 8, aboard: 3, coins: 12 }
+}
+
 type Slot = Int where 0 <= it <= 2
 
 test "any signals leave the books balanced and the sea alone" (
