@@ -42,6 +42,10 @@ fn still_level(waters: Sea, now: Int) -> Int { least_depth + waters.tide.limit(n
 
 // Behind the bar the waves are drawn dying away, since nothing breaks there.
 fn surface(waters: Sea, distance: Int, now: Int) -> Int {
+  claim if distance >= bar_inside {
+    result == least_depth + waters.tide.limit(now) + waters.height(distance, now)
+  }
+
   share = distance.clamp(0, bar_inside)
   still_level(waters, now)
     + waters.height(distance, now) * share * share / (bar_inside * bar_inside)

@@ -1,4 +1,6 @@
+import ./pictures { Picture }
 import ./sea { Swell, Tide }
+import ./season
 
 const waters = Sea {
   swells: [Swell { period: 40, height: 800 }, Swell { period: 44, height: 700 }],
@@ -40,4 +42,75 @@ test "a dashed line over the open water shows how tall a wave can be" {
 
   // The limit is 3.9 m up a picture of 6 m, which is six eighths of the way up row 4.
   expect frame.text().lines().find_where(line => line.starts_with("- - -")) == 4
+}
+
+fn picture_of(
+  today: Day,
+  size: (Int, Int),
+  chosen: Size? = none,
+  sight: Sight = :clear,
+) -> Picture {
+  var frame = Frame.new(size)
+  draw(edit frame, today, chosen, sight)
+  pictures.read_back(frame)
+}
+
+// The picture runs from 170 m out to 16 m up the beach. A column shows the meter at its middle.
+fn Picture.meters_out(self, column: Int) -> Int {
+  (170.0 - 186.0 * (F64(column) + 0.5) / F64(@columns)).ceil().to_int() else panic("no columns")
+}
+
+// The level of a height above the still water. The picture is 6 m tall, and the still water is
+// 1.5 m up it, plus the tide's limit.
+fn Picture.level_for(self, today: Day, height: Int) -> Int {
+  (1500 + today.sea.tide.limit(today.now) + height) * 8 * @rows / 6000
+}
+
+// One of the season's seas with no canoes to hide it, at times from morning until after dusk.
+fn empty_sea_all_day(number: season.DayNumber) -> List<Day> {
+  var today = Day.new(season.deal(1, number).day.sea, []), moments = List<Day>()
+  while today.now < sea.dusk + 400 {
+    if today.now % 97 == 0 { moments.push(today) }
+    today.tick()
+  }
+
+  moments
+}
+
+// The scene's size in the smallest window, a usual one and a wide one.
+const sizes: List<(Int, Int)> = [(76, 8), (80, 11), (211, 30)]
+
+test "the water that's drawn is the water that's there, all day" {
+  size = each(sizes)
+  for today in empty_sea_all_day(each(1..=5)) {
+    picture = picture_of(today, size)
+    for column in 0..picture.columns {
+      distance = picture.meters_out(column)
+      height = today.sea.height(distance, today.now)
+      shown = picture.level(column, paint.water)
+
+      // Nearer than this, sand or white water may hide the surface.
+      if distance > 50 or (distance >= 18 and shown is not none) {
+        expect shown == picture.level_for(today, height)
+      } else if shown is some(level) {
+        expect picture.level_for(today, min(height, 0)) <= level
+        expect level <= picture.level_for(today, max(height, 0))
+      }
+    }
+  }
+}
+
+test "the dashed line is as far above the still water as the tide allows, all day" {
+  size = each(sizes)
+  for today in empty_sea_all_day(each(1..=5)) {
+    picture = picture_of(today, size)
+    limit = picture.level_for(today, today.sea.tide.limit(today.now))
+    for column in 0..picture.columns by 2 {
+      if picture.meters_out(column) <= 50 { break }
+
+      // Water that reaches the line's row hides it.
+      water = picture.level(column, paint.water) else panic("the open water is hidden")
+      expect picture.has_dash_at(column, limit) == (water.ceil_div(8) < limit.ceil_div(8))
+    }
+  }
 }

@@ -1,0 +1,57 @@
+// Reads a drawn frame back, as a player would. It doesn't call the code that paints, so that a slip
+// there can't hide itself.
+import extra/tui { Color, Frame, Style }
+
+pub data Cell { glyph: Char, style: Style = Style {} }
+
+pub data Picture { columns: Size, rows: Size, cells: List<List<Cell>> }
+
+pub fn read_back(frame: Frame) -> Picture {
+  var cells = List<List<Cell>>()
+  for runs in frame.runs() {
+    var row = List<Cell>()
+    for run in runs {
+      for glyph in run.text.chars { row.push(Cell { glyph, style: run.style }) }
+    }
+
+    row.grow_to(frame.columns, Cell { glyph: ' ' })
+    cells.push(row)
+  }
+
+  Picture { columns: frame.columns, rows: frame.rows, cells }
+}
+
+// The level at the bottom of a row. Levels are in eighths of a row, from the picture's bottom.
+pub fn Picture.floor_of(self, row: Int) -> Int { 8 * (@rows - 1 - row) }
+
+// The topmost row in which a column has one of these glyphs.
+pub fn Picture.row_with(self, column: Size, glyphs: Str) -> Size? {
+  wanted = glyphs.char_list()
+  @cells.find_where(row => wanted.has(row[column].glyph))
+}
+
+// Unicode has the blocks of one to eight eighths in order.
+fn eighths(glyph: Char) -> Int? {
+  if glyph is '▁'..='█' { Int(glyph) - 0x2580 } else { none }
+}
+
+// How high a column is filled with a color, or none if something hides its top.
+pub fn Picture.level(self, column: Size, color: Color) -> Int? {
+  top = try @cells.find_where(
+    row => row[column].style.color == color and eighths(row[column].glyph) is not none
+  )
+  filled = try eighths(@cells[top][column].glyph)
+  is_clear_above = top > 0 and @cells[top - 1][column].glyph is ' ' | '_' | '-' | '¯'
+  if filled < 8 or is_clear_above { @floor_of(top) + filled } else { none }
+}
+
+// Whether a column has a dash at this level, and in the right part of its cell.
+pub fn Picture.has_dash_at(self, column: Size, level: Int) -> Bool {
+  row = @row_with(column, "_-¯") else return false
+  within = level - @floor_of(row)
+  match @cells[row][column].glyph {
+    '_' => within is 1..=2
+    '-' => within is 3..=6
+    else => within is 7..=8
+  }
+}
