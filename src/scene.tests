@@ -114,3 +114,87 @@ test "the dashed line is as far above the still water as the tide allows, all da
     }
   }
 }
+
+// At this size a column is one meter, and a row is 10 cm.
+const to_scale = (186, 60)
+
+// The distances of the columns that have one of these glyphs, from the farthest.
+fn Picture.distances_with(self, glyphs: Str) -> List<Int> {
+  List
+    .filled_by(@columns, column => Size(column))
+    .filter(column => @row_with(column, glyphs) is not none)
+    .map(column => @meters_out(column))
+}
+
+test "the sandbar is drawn where waves break" {
+  picture = picture_of(Day.new(waters, []), to_scale)
+  bar_top = picture.row_with(170 - 30, "░") else panic("there's no bar")
+  for distance in 12..=170 {
+    expect (picture.row_with(170 - distance, "░") == bar_top) == (18 <= distance <= 42)
+  }
+}
+
+test "white water starts at the crest that's breaking, and trails behind it on the bar" {
+  var today = Day.new(waters, [])
+  for _ in 0..100 {
+    var white = List<Int>()
+    for crest in 18..=42 {
+      if waters.breaker(crest, today.now) is none { continue }
+      for distance in reverse crest..min(crest + 8, 43) { white.push(distance) }
+    }
+
+    expect picture_of(today, to_scale).distances_with("▓") == white
+    today.tick()
+  }
+}
+
+test "a canoe is drawn where it is, riding the water that's there" {
+  var today = Day.new(waters, [12])
+  for _ in 0..165 { today.tick() }
+  while not today.is_over() {
+    if today.now == 180 { today.signal(0) }
+    boat = today.canoes[0]
+    distance = boat.distance(today.now)
+    if today.now % 5 == 0 and distance >= 18 {
+      picture = picture_of(today, to_scale, if boat.stage is :waiting { 0 } else { none })
+      expect picture.distances_with("1") == [distance]
+
+      // The hull sits three eighths of a row above the surface.
+      hull = picture.level_for(today, waters.height(distance, today.now)) + 3
+      expect picture.row_with(170 - distance, "1") == picture.rows - hull.ceil_div(8)
+    }
+
+    today.tick()
+  }
+}
+
+test "as many baskets float away as were lost" {
+  var today = Day.new(Sea { ..waters, tide: Tide { high: 600, low: 600 } }, [12])
+  for _ in 0..250 { today.tick() }
+  today.signal(0)
+  while not today.is_over() {
+    before = today.tally().lost
+    today.tick()
+    lost = today.tally().lost - before
+    if lost > 0 {
+      expect picture_of(today, to_scale).distances_with("●").size == lost
+    }
+  }
+
+  expect today.tally().lost > 4
+}
+
+test "fog hides the open water, and leaves the bar and the waiting place in sight" {
+  size = each(sizes)
+  for today in empty_sea_all_day(5).first_items(8) {
+    clear = picture_of(today, size)
+    foggy = picture_of(today, size, sight: :foggy)
+    for column in 0..clear.columns {
+      distance = clear.meters_out(column)
+      if distance > 112 { expect foggy.row_with(column, "▁▂▃▄▅▆▇█") is none }
+      if distance <= 100 {
+        expect foggy.cells.map(row => row[column]) == clear.cells.map(row => row[column])
+      }
+    }
+  }
+}
