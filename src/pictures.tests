@@ -21,6 +21,13 @@ pub fn read_back(frame: Frame) -> Picture {
   Picture { columns: frame.columns, rows: frame.rows, cells }
 }
 
+// Some of the columns, as a picture of their own.
+pub fn Picture.strip(self, left: Size, columns: Size) -> Picture {
+  Picture { columns, rows: @rows, cells: @cells.map(row => copy row[left..left + columns]) }
+}
+
+pub fn Picture.line(self, row: Size) -> Text { @cells[row].map(cell => "{cell.glyph}").join("") }
+
 // The level at the bottom of a row. Levels are in eighths of a row, from the picture's bottom.
 pub fn Picture.floor_of(self, row: Int) -> Int { 8 * (@rows - 1 - row) }
 
@@ -47,7 +54,8 @@ pub fn Picture.level(self, column: Size, color: Color) -> Int? {
 
 // Whether a column has a dash at this level, and in the right part of its cell.
 pub fn Picture.has_dash_at(self, column: Size, level: Int) -> Bool {
-  row = @row_with(column, "_-¯") else return false
+  // This looks from the bottom, since a float's reading at the top may have a minus sign.
+  row = @cells.find_last_where(line => line[column].glyph is '_' | '-' | '¯') else return false
   within = level - @floor_of(row)
   match @cells[row][column].glyph {
     '_' => within is 1..=2

@@ -53,6 +53,15 @@ pub proof fn no_breaker_comes_unannounced(
   claim if waters.breaker(place, later) is not none { will_break(waters, float, now) }
 }
 
+// A wave that's flagged is a crest, and the tide will be too low for it before it leaves the bar.
+pub proof fn no_alarm_is_false(waters: Sea, float: Int, now: Int, later: Int) {
+  require later - now == float - sea.bar_inside
+
+  claim if will_break(waters, float, now) and waters.is_crest(float, now) returns is_crest {
+    is_crest and waters.height(float, now) > waters.tide.limit(later)
+  }
+}
+
 pub fn draw(edit frame: Frame, waters: Sea, now: Int, sight: Sight) {
   width = frame.columns * 3 / 16
   for place, lead in float_leads {
