@@ -18,6 +18,7 @@
 - A signal that's refused, because the gap is in use or it's dark, isn't remembered for later.
 - A catch sells as it lands: at 10 coins a basket for the first 40 seconds, and then 1 less at once and every 15 seconds after, down to 3.
 - Dusk comes after 150 seconds. A canoe that has been signaled by then finishes its crossing.
+- A float's reading is its last crest's height above still water, so a ripple in a lull can read 0.0 or less.
 - Behind the bar the waves are drawn dying away, and nothing breaks there.
 - The lookout calls the lulls on day 1 only, and a call stays good for 0.75 seconds. On day 5, fog hides the floats and the open water.
 - A spill or a landing is announced for 3 seconds, beside any call of the lookout's. If both have just happened, the spill is shown.

@@ -104,7 +104,9 @@ fn draw_float(edit frame: Frame, waters: Sea, now: Int, lead: Int) {
   frame.put(middle, row, "▲", paint.on_sky(color))
   frame.put(0, 0, " {lead}s out", paint.on_sky(paint.faint))
   if last is some(crest) {
-    reading = "{(F64(crest.height) / 1000.0).to_fixed(1)}{if crest.breaks { "!" } else { " " }}"
+    // Rounding a whole number first keeps a ripple just below still water from reading -0.0.
+    tenths = (crest.height + 50).floor_div(100)
+    reading = "{(F64(tenths) / 10.0).to_fixed(1)}{if crest.breaks { "!" } else { " " }}"
     frame.put(frame.columns - reading.size, 0, reading, Style { ..paint.on_sky(color), bold: true })
   }
 }

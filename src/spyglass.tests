@@ -154,3 +154,18 @@ test "in fog, the floats' windows are the same whatever the sea is doing" {
     expect one.strip(0, floats_width) == other.strip(0, floats_width) and one != other
   }
 }
+
+test "a ripple just below still water reads 0.0" {
+  shown = dealt_sea(4)
+  var ripples = 0
+  for now in all_day {
+    for float in floats(shown, now, (80, 6)) {
+      if -50 < last_arrival(shown, float.due).height < 0 {
+        expect float.window.line(0).ends_with(" 0.0 ")
+        ripples += 1
+      }
+    }
+  }
+
+  expect ripples > 0
+}
