@@ -1,7 +1,7 @@
 // The words and numbers around the pictures: the market, the tide, the fleet and the latest news.
 import extra/term_ui as ui
 import extra/tui { Run, Style }
-import ./canoe { Canoe }
+import ./canoe { Canoe, Load }
 import ./day { Day }
 import ./lookout
 import ./market
@@ -59,12 +59,31 @@ fn card(today: Day, boat: Canoe, index: Size, is_chosen: Bool) {
   ui.label(" " + progress(today, boat), style: muted)
 }
 
-// For a waiting canoe, this is how long after a signal it would be on the bar.
+// From when to when a canoe would be on the bar, in whole seconds after its signal.
+fn time_on_bar(load: Load) -> (Int, Int) {
+  // Both ends are rounded outward, by less than a second.
+  claim canoe.distance_after(load, result.0 * ticks_per_second - 1) > bar_outside
+  claim canoe.distance_after(load, (result.0 + 1) * ticks_per_second - 1) <= bar_outside
+  claim canoe.distance_after(load, result.1 * ticks_per_second) < bar_inside
+  claim canoe.distance_after(load, (result.1 - 1) * ticks_per_second) >= bar_inside
+
+  enters = canoe.ticks_to(load, bar_outside) / ticks_per_second
+  (enters, seconds(canoe.ticks_to(load, bar_inside - 1)))
+}
+
+// No breaker can catch a canoe outside the time that its card gave.
+pub proof fn the_card_covers_the_danger(boat: Canoe, waters: sea.Sea, now: Int) {
+  claim if boat.stage is :crossing(since) and boat.is_in_breaker(waters, now) {
+    (enters, leaves) = time_on_bar(boat.load)
+    enters * ticks_per_second <= now - since < leaves * ticks_per_second
+  }
+}
+
 fn progress(today: Day, boat: Canoe) -> Text {
   match boat.stage {
     :waiting => {
-      enters = canoe.ticks_to(boat.load, bar_outside) / ticks_per_second
-      "on bar {enters}-{seconds(canoe.ticks_to(boat.load, bar_inside - 1))}s"
+      (enters, leaves) = time_on_bar(boat.load)
+      "on bar {enters}-{leaves}s"
     }
     :crossing(_) => if today.is_in_gap(boat) { "committed" } else { "past the bar" }
     :home(_) => "{day.earnings(boat)} coins"
