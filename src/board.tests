@@ -47,3 +47,62 @@ test "a card follows its canoe's baskets home" {
   today.wait_until(408)
   expect shown(today)[2..] == ["●●●●×××××××× ●●●", "40 coins on bar 2-7s"]
 }
+
+test "the header follows the market, the tide and the light" {
+  var today = Day.new(calm, [4])
+  for (tick, header) in [
+    (0, "Market 10 a basket, drops in 40s Waves over 1.20 m break Dusk in 150s"),
+    (799, "Market 10 a basket, drops in 1s Waves over 1.04 m break Dusk in 111s"),
+    (800, "Market 9 a basket, drops in 15s Waves over 1.04 m break Dusk in 110s"),
+    (1500, "Market 7 a basket, drops in 10s Waves over 0.90 m break Dusk in 75s"),
+    (2999, "Market 3 a basket Waves over 0.60 m break Dusk in 1s"),
+    (3000, "Market 3 a basket Waves over 0.60 m break Dark"),
+    (3300, "Market 3 a basket Waves over 0.60 m break Dark"),
+  ] {
+    today.wait_until(tick)
+    expect shown(today)[0] == header
+  }
+}
+
+expect tally_line(day.Tally { landed: 1, lost: 2, aboard: 3, coins: 9 })
+  == "1 landed · 2 lost · 3 aboard · 9 coins"
+
+// Plays until a tick, and lists each change of the status line.
+fn Day.status_until(edit self, tick: Int, chosen: Size?) -> List<(Int, Text)> {
+  var changes = List<(Int, Text)>()
+  while @now < tick {
+    line = status(self, chosen, :clear).map(run => copy run.text).join("")
+    if changes.last()?.1 != line { changes.push((@now, line)) }
+    @tick()
+  }
+
+  changes
+}
+
+test "the status line tells what happened, and for three seconds" {
+  var today = Day.new(surf, [12, 3])
+  today.signal(0)
+
+  // Four breakers meet it, from tick 128 to tick 269.
+  expect today.status_until(3100, 1) == [
+    (0, "Petrel must wait: the gap takes one canoe at a time."),
+    (128, "A breaker catches Tern! 2 baskets overboard."),
+    (329, "Petrel is watching for your signal."),
+    (408, "Tern lands 4 baskets for 40 coins."),
+    (468, "Petrel is watching for your signal."),
+    (3000, "It's too dark for Petrel to see a signal."),
+  ]
+}
+
+test "a spill is shown over a landing, whichever canoe is first" {
+  first: Size = each(0, 1)
+  var today = Day.new(surf, [12, 12])
+  today.signal(first)
+  today.wait_until(293)
+  today.signal(1 - first)
+  today.wait_until(408)
+  expect today.status_until(468, none) == [
+    (408, "{names[first]} lands 4 baskets for 40 coins."),
+    (453, "A breaker catches {names[1 - first]}! 2 baskets overboard."),
+  ]
+}
