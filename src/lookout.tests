@@ -32,3 +32,28 @@ test "she signals nobody into a sea with no lull" {
   played = play(Day.new(Sea { swells, tide: Tide { high: 0, low: 0 } }, [9]))
   expect played.now == dusk and played.tally() == day.Tally { aboard: 9 }
 }
+
+// Whether a player who signals the first canoe now lands all of it.
+fn would_land_all(take today: Day) -> Bool {
+  today.signal(0) catch _ { return false }
+  while not today.is_over() { today.tick() }
+  today.tally().landed == today.canoes[0].load
+}
+
+test "she calls exactly when a signal would be safe for the next 0.75 seconds" {
+  // The second stretch ends in a lull that dusk cuts short.
+  (from, to) = each((0, 440), (dusk - 440, dusk + 5))
+  var today = Day.new(Sea { swells, tide: Tide { high: 1450, low: 1400 } }, [each(3, 12)])
+  var called = List<Bool>(), safe = List<Bool>()
+  while today.now < to + 15 {
+    if today.now >= from {
+      called.push(calls(today, 0))
+      safe.push(would_land_all(today))
+    }
+
+    today.tick()
+  }
+
+  for at in 0..to - from { expect called[at] == safe[at..=at + 15].all(it => it) }
+  expect called.has(true) and called.has(false)
+}

@@ -19,3 +19,18 @@ test "the ledger lists each day and adds them up" {
 
 expect verdict(first) == "Every basket is on the beach. You beat the old lookout!"
 expect verdict(second) == "Night has fallen with 9 baskets still at sea. The crews are muttering."
+
+expect verdict(Outcome { ..first, tally: Tally { landed: 18, lost: 1, coins: 180 } })
+  == "The breakers took 1 basket. The old lookout nods."
+
+expect verdict(Outcome { ..first, tally: Tally { landed: 18, aboard: 1, coins: 180 } })
+  == "Night has fallen with 1 basket still at sea. The old lookout nods."
+
+test praise {
+  201, 200 => "You beat the old lookout!"
+  200, 200 => "The old lookout couldn't have done better."
+  180, 200 => "The old lookout nods."
+  179, 200 => "The crews will trust you again."
+  150, 200 => "The crews will trust you again."
+  149, 200 => "The crews are muttering."
+}
