@@ -1,6 +1,8 @@
 // A Session runs the view with no terminal.
+import extra/tui { Frame }
 import ./canoe
 import ./lookout
+import ./pictures
 
 type Screen { app: App, session: ui.Session }
 
@@ -11,10 +13,12 @@ fn Screen.new(number: season.DayNumber = 1, seed: Int = 1) -> Screen {
   screen
 }
 
-fn Screen.text(edit self) -> Text {
+fn Screen.frame(edit self) -> Frame {
   edit app = @app
-  @session.render((edit provider) => with ui.View = edit provider { show(edit app) }).text()
+  @session.render((edit provider) => with ui.View = edit provider { show(edit app) })
 }
+
+fn Screen.text(edit self) -> Text { @frame().text() }
 
 fn Screen.wait(edit self, ticks: Int) {
   for _ in 0..ticks {
@@ -194,5 +198,82 @@ test "no keys or sizes upset the count of baskets" (number: season.DayNumber, st
       some(index) => today.canoes[index].stage is :waiting
       none => today.canoes.all(boat => boat.stage is not :waiting)
     }
+  }
+}
+
+// The pictures' own tests compare them with the sea. This one is about what they're given.
+test "the screen shows the day that's being played, as it is now" {
+  number: season.DayNumber = each(1, 4, 5)
+  sight: season.Sight = if number == 5 { :foggy } else { :clear }
+  var screen = Screen.new(number)
+  screen.press("2 ")
+  for _ in 0..12 {
+    for _ in 0..131 { screen.app.tick() }
+    today = copy screen.app.day
+    var strip = Frame.new((80, 6)), water = Frame.new((80, 11))
+    spyglass.draw(edit strip, today.sea, today.now, sight)
+    scene.draw(edit water, today, 2, sight)
+
+    shown = pictures.read_back(screen.frame())
+    expect shown.cells[2..8] == pictures.read_back(strip).cells
+    expect shown.cells[8..19] == pictures.read_back(water).cells
+    expect shown.line(0).ends_with(board.tally_line(today.tally()))
+    expect shown.line(1).ends_with("Dusk in {150 - today.now / 20}s")
+  }
+}
+
+test "the card that's lit is the canoe that Space will signal" {
+  var screen = Screen.new(3)
+  (key, title) = each((right, "2 Petrel"), (left, "5 Pelican"), ("4", "4 Heron"))
+  screen.press(key)
+  expect ui.highlighted_text(screen.frame()).contains(title)
+  screen.press(" ")
+  expect screen.app.day.canoes[title[0] - '1'].stage == :crossing(0)
+}
+
+test "trying a later day again keeps the earlier one, and the evening judges the day just played" {
+  var screen = Screen.new()
+  screen.play_well()
+  first = screen.app.outcomes()
+  screen.press("\r")
+  morning = season.deal(1, 2)
+  expect screen.text().contains("{morning.par} coins")
+
+  screen.press("\r ")
+  screen.wait(5)
+  screen.press("pr")
+  expect screen.app.day == morning.day and screen.app.outcomes() == first
+
+  screen.press("\r")
+  for _ in 0..sea.dusk { screen.app.tick() }
+  expect screen.text().contains("Night has fallen")
+  for line in report.ledger(first) { expect screen.text().contains(line) }
+  screen.press("r")
+  expect screen.app.day == morning.day and screen.app.outcomes() == first
+}
+
+type Key = Int where 0 <= it <= 12
+
+test "only the clock and Space change the day, whatever else is pressed" (steps: List<(Key, u8)>) {
+  keys = [" ", " ", " ", left, right, "1", "2", "3", "4", "5", "p", "\r", "x"]
+  var screen = Screen.new(3)
+  var model = copy screen.app.day, is_paused = false
+  for (key, ticks) in steps.first_items(10) {
+    if keys[key] == " " and not is_paused and screen.app.chosen is some(index) {
+      model.signal(index) catch _ {}
+    }
+
+    if keys[key] == "p" { is_paused = not is_paused }
+    if keys[key] == "\r" { is_paused = false }
+    screen.press(keys[key])
+
+    // One tick comes from the timer, and the rest are quicker without a frame each.
+    screen.wait(1)
+    for _ in 0..ticks / 4 { screen.app.tick() }
+    if not is_paused {
+      for _ in 0..=ticks / 4 { model.tick() }
+    }
+
+    expect screen.app.day == model
   }
 }
