@@ -134,6 +134,11 @@ test "the sandbar is drawn where waves break" {
   }
 }
 
+test "the beach is dry, even at high tide" {
+  picture = picture_of(Day.new(waters, []), to_scale)
+  for distance in -15..=-3 { expect picture.level(170 - distance, paint.water) is none }
+}
+
 test "white water starts at the crest that's breaking, and trails behind it on the bar" {
   var today = Day.new(waters, [])
   for _ in 0..100 {
@@ -143,7 +148,13 @@ test "white water starts at the crest that's breaking, and trails behind it on t
       for distance in reverse crest..min(crest + 8, 43) { white.push(distance) }
     }
 
-    expect picture_of(today, to_scale).distances_with("▓") == white
+    picture = picture_of(today, to_scale)
+    expect picture.distances_with("▓") == white
+    for distance in white {
+      level = picture.level_for(today, waters.height(distance, today.now))
+      expect picture.row_with(170 - distance, "▓") == picture.rows - level.ceil_div(8)
+    }
+
     today.tick()
   }
 }

@@ -42,6 +42,23 @@ test "the waves move by themselves" {
   expect screen.app.day.now == 10 and screen.text() != before
 }
 
+test "a second on a card or a float is a real second" {
+  var screen = Screen.new()
+  for _ in 0..300 {
+    screen.session.advance(10ms)
+    _ = screen.text()
+  }
+
+  expect screen.app.day.now == 60 and screen.text().contains("Dusk in 147s")
+}
+
+test "a terminal that stalls doesn't jump the game ahead" {
+  var screen = Screen.new()
+  screen.session.advance(5s)
+  _ = screen.text()
+  expect screen.app.day.now == 1
+}
+
 test "Space signals the chosen canoe, and a press while the gap is in use is forgotten" {
   var screen = Screen.new()
   screen.press("2  ")
