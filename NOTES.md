@@ -11,6 +11,8 @@
 4. Once I've signaled a canoe, nothing stops it, hurries it or turns it back.
 5. A heavier canoe takes longer, the tide only falls, and the market never pays more for coming later.
 6. No day is rigged: with the right signals, every basket can be landed.
+7. The pictures, the dashed lines and the header show the sea and the tide that my canoes will meet, and a card's time covers all of its canoe's time on the bar.
+8. Trying a day again never costs me the results of earlier days.
 
 ## Other rules
 - A breaker takes 2 baskets, and 1 more for every 25 cm by which it's too tall. It meets a canoe when its crest reaches the canoe's middle.
