@@ -1,6 +1,7 @@
 // These tests run the real main on a fake terminal. Time is simulated, so waiting takes no time.
 import sockets { FakeSignals }
 import system { FakeEnv, FakeLog, FakeStdin, FakeStdout }
+import tasks
 import unix { FakeTerminal }
 
 with Env = FakeEnv.new(),
@@ -52,4 +53,29 @@ test "quitting in the middle of a day counts the baskets still aboard" {
 test "a day that the season doesn't have is refused" {
   Env.arguments = ["--day", each("0", "6", "x")]
   expect main() == 2
+}
+
+// A terminal that takes no output between two times.
+type Stalled { from: MonotonicTime, to: MonotonicTime }
+
+Stalled is Stdout {
+  forward write, flush
+
+  fn write_unbuffered(self, data: [u8], more_ms: Int) -> Stdout.write_unbuffered {
+    now = Clock.monotonic()
+    if @from <= now < @to and tasks.sleep(@to - now) is not :woke { return :canceled }
+    Stdout.write_unbuffered(data, more_ms)
+  }
+}
+
+test "the day waits for a terminal that has stalled, and then goes on" {
+  run_as_written()
+  var app = App.new(8, 1)
+  start = Clock.monotonic()
+  Stdin.after(1s, "\r ")
+  Stdin.after(13s, "qq")
+  _ = with Stdout = Stalled { from: start + 2s, to: start + 12s } { run_on_screen(edit app) }
+
+  // A second was seen on each side of the stall, give or take the tick at each of its ends.
+  expect 39 <= app.day.now <= 41
 }
