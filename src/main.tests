@@ -3,6 +3,7 @@ import sockets { FakeSignals }
 import system { FakeEnv, FakeLog, FakeStdin, FakeStdout }
 import tasks
 import unix { FakeTerminal }
+import extra/tui
 
 with Env = FakeEnv.new(),
   Log = FakeLog.new(),
@@ -55,27 +56,72 @@ test "a day that the season doesn't have is refused" {
   expect main() == 2
 }
 
-// A terminal that takes no output between two times.
-type Stalled { from: MonotonicTime, to: MonotonicTime }
+// Between two times, the terminal needs `lag` to take each frame. It catches up at the end.
+data SlowSpell { from: Duration, to: Duration, lag: Duration }
 
-Stalled is Stdout {
+type SlowTerminal { start: MonotonicTime, spells: List<SlowSpell> }
+
+SlowTerminal is Stdout {
   forward write, flush
 
   fn write_unbuffered(self, data: [u8], more_ms: Int) -> Stdout.write_unbuffered {
-    now = Clock.monotonic()
-    if @from <= now < @to and tasks.sleep(@to - now) is not :woke { return :canceled }
+    now = Clock.monotonic() - @start
+    if @spells.first_where(it => it.from <= now < it.to) is some(spell) {
+      if tasks.sleep(min(spell.lag, spell.to - now)) is not :woke { return :canceled }
+    }
+
     Stdout.write_unbuffered(data, more_ms)
   }
+}
+
+fn run_slowly(edit app: App, take spells: List<SlowSpell>) {
+  _ = with Stdout = SlowTerminal { start: Clock.monotonic(), spells } { run_on_screen(edit app) }
 }
 
 test "the day waits for a terminal that has stalled, and then goes on" {
   run_as_written()
   var app = App.new(8, 1)
-  start = Clock.monotonic()
   Stdin.after(1s, "\r ")
   Stdin.after(13s, "qq")
-  _ = with Stdout = Stalled { from: start + 2s, to: start + 12s } { run_on_screen(edit app) }
+  run_slowly(edit app, [SlowSpell { from: 2s, to: 12s, lag: 10s }])
 
   // A second was seen on each side of the stall, give or take the tick at each of its ends.
   expect 39 <= app.day.now <= 41
+}
+
+// Every screen that the terminal has shown, in order.
+fn screens_shown() -> List<Text> {
+  var pane = tui.Pane.new(80, 24, 0), screens = List<Text>()
+  for call in Stdout.write_unbuffered.calls {
+    _ = pane.push(call.args.data)
+    screens.push(pane.frame(0).text())
+  }
+
+  screens
+}
+
+test "however slow the terminal is, it shows every tick that's played" (delays: [(u8, u8); 3]) {
+  run_as_written()
+  var app = App.new(8, 2)
+  var model = copy app, spells = List<SlowSpell>()
+  for at, (late, lag) in delays {
+    from = 2s * at + 4ms * late
+    spells.push(SlowSpell { from, to: 2s * (at + 1), lag: 50ms + 8ms * lag })
+  }
+
+  Stdin.after(100ms, "\r")
+  Stdin.after(6520ms, "qq")
+  run_slowly(edit app, spells)
+
+  // The terminal was quick for the last half second.
+  expect app.day.now >= 10
+  screens = Set.of(screens_shown())
+  var session = ui.Session.new((80, 24))
+  model.play()
+  while model.day.now < app.day.now {
+    model.tick()
+    frame =
+      session.render((edit provider) => with ui.View = edit provider { view.show(edit model) })
+    expect screens.has(frame.text())
+  }
 }
