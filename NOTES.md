@@ -25,4 +25,4 @@
 - The lookout calls the lulls on day 1 only, and a call stays good for 0.75 seconds. On day 5, fog hides the floats and the open water.
 - A spill or a landing is announced for 3 seconds, beside any call of the lookout's. If both have just happened, the spill is shown.
 - Trying a day again brings the same sea and catch, and replaces the earlier result.
-- The game pauses if the window gets too small. On a slow terminal it slows down, and never skips ahead.
+- The game pauses if the window gets too small. On a slow or stalled terminal it waits for each frame to be taken, and never skips ahead.

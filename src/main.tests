@@ -118,7 +118,9 @@ test "however slow the terminal is, it shows every tick that's played" (delays: 
   screens = Set.of(screens_shown())
   var session = ui.Session.new((80, 24))
   model.play()
-  while model.day.now < app.day.now {
+
+  // The last tick may come together with the key that quits, and nothing is drawn after that.
+  while model.day.now < app.day.now - 1 {
     model.tick()
     frame =
       session.render((edit provider) => with ui.View = edit provider { view.show(edit model) })

@@ -22,10 +22,11 @@ const instructions = [
   "Crests above the dashed line break. Don't wait too long: the tide is falling, and so is the price of fish.",
 ]
 
-pub fn show(edit app: App) {
+// `is_behind` is true while the terminal has yet to take the last frame.
+pub fn show(edit app: App, is_behind: Bool = false) {
   ui.with_size((columns, rows) => {
     if columns >= least_columns and rows >= least_rows {
-      game(edit app)
+      game(edit app, is_behind)
     } else {
       too_small(edit app)
     }
@@ -41,11 +42,11 @@ fn too_small(edit app: App) {
   if ui.is_pressed(:char('q')) { ui.quit() }
 }
 
-fn game(edit app: App) {
+fn game(edit app: App, is_behind: Bool) {
   beach(app)
   match app.phase {
     :briefing => briefing(edit app)
-    :playing => playing(edit app)
+    :playing => playing(edit app, is_behind)
     :paused => paused(edit app)
     :evening => evening(edit app)
   }
@@ -71,9 +72,9 @@ fn beach(app: App) {
   if app.phase is :playing { ui.key_help() } else { ui.label("") }
 }
 
-fn playing(edit app: App) {
-  // `every` skips the beats that it misses, so a stalled terminal never jumps the game ahead.
-  if ui.every("tick", tick) { app.tick() }
+fn playing(edit app: App, is_behind: Bool) {
+  // A beat is dropped if it's late or the last one hasn't been shown, so nothing happens unseen.
+  if ui.every("tick", tick) and not is_behind { app.tick() }
   if ui.is_pressed(:char(' '), help: "signal") { app.signal() }
   if ui.is_pressed(:left, help: "previous canoe") { app.choose_next(-1) }
   if ui.is_pressed(:right, help: "next canoe") { app.choose_next(1) }

@@ -52,7 +52,7 @@ test "a second on a card or a float is a real second" {
   expect screen.app.day.now == 60 and screen.text().contains("Dusk in 147s")
 }
 
-test "a terminal that stalls doesn't jump the game ahead" {
+test "a timer that's late doesn't jump the game ahead" {
   var screen = Screen.new()
   screen.session.advance(5s)
   _ = screen.text()
