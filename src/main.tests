@@ -51,6 +51,15 @@ test "quitting in the middle of a day counts the baskets still aboard" {
   expect rows.any(row => row.starts_with("2 Full nets 0 0 {aboard} 0 "))
 }
 
+test "the seed is printed if I start the first day again, and then quit" {
+  run_as_written()
+  Env.arguments = ["--seed", "8"]
+  Stdin.after(1s, "\r")
+  Stdin.after(2s, "prq")
+  expect main() == 0
+  expect Stdout.out.ends_with("Waiting Beyond the Breakers, seed 8\n")
+}
+
 test "a day that the season doesn't have is refused" {
   Env.arguments = ["--day", each("0", "6", "x")]
   expect main() == 2
