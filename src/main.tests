@@ -60,6 +60,28 @@ test "the seed is printed if I start the first day again, and then quit" {
   expect Stdout.out.ends_with("Waiting Beyond the Breakers, seed 8\n")
 }
 
+table Key | typed: Str {
+  enter   | "\r"
+  signal  | " "
+  pause   | "p"
+  retry   | "r"
+  quit    | "q"
+}
+
+test "however the game is left, it prints the seed" (
+  seed: Int,
+  number: season.DayNumber,
+  keys: List<Key>,
+  is_terminated: Bool,
+) {
+  run_as_written()
+  Env.arguments = ["--seed={seed}", "--day={number}"]
+  for at, key in keys.first_items(8) { Stdin.after(60ms * (at + 1), key.typed) }
+  if is_terminated { Signals.after(600ms, :term) } else { Stdin.after(600ms, "\x03") }
+  _ = main()
+  expect Stdout.out.contains("Waiting Beyond the Breakers, seed {seed}\n")
+}
+
 test "a day that the season doesn't have is refused" {
   Env.arguments = ["--day", each("0", "6", "x")]
   expect main() == 2
