@@ -48,8 +48,8 @@ fn main() -> u8 {
     return io.report(1, "breakers: can't use the terminal: {e}")
   }
 
+  Console.print("Waiting Beyond the Breakers, seed {app.seed}")
   if not app.outcomes().is_empty() {
-    Console.print("Waiting Beyond the Breakers, seed {app.seed}")
     for line in report.ledger(app.outcomes()) { Console.print(line) }
   }
 
