@@ -125,6 +125,7 @@ pub fn Day.is_over(self) -> Bool {
 pub fn earnings(boat: Canoe) -> Int {
   // Nothing is paid for a basket that was lost or is still aboard.
   claim boat.landed <= result <= boat.landed * market.best_price
+  claim if boat.stage is :home(at) { result == boat.landed * market.price(at) }
 
   if boat.stage is :home(at) { boat.landed * market.price(at) } else { 0 }
 }
@@ -133,6 +134,7 @@ pub fn Day.tally(self) -> Tally {
   claim result.landed + result.lost + result.aboard == @canoes.sum(boat => boat.load)
   claim result.landed == @canoes.sum(boat => boat.landed)
   claim result.lost == @canoes.sum(boat => boat.lost)
+  claim result.coins == @canoes.sum(boat => earnings(boat))
 
   Tally {
     landed: @canoes.sum(boat => boat.landed),

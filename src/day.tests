@@ -23,6 +23,15 @@ test "each catch sells at the price when it lands" {
   expect today.tally() == Tally { landed: 14, coins: 120 } and today.is_over()
 }
 
+test "a catch that lands a tick before the price drops gets the higher price" {
+  (lands_at, coins) = each((799, 40), (800, 36))
+  var today = Day.new(calm, [4])
+  today.wait(lands_at - 216)
+  today.signal(0)
+  today.wait(216)
+  expect today.canoes[0].stage == :home(lands_at) and today.tally().coins == coins
+}
+
 test "the gap takes one canoe at a time" {
   var today = Day.new(calm, [5, 5])
   today.signal(0)
