@@ -1,5 +1,6 @@
 // The state of the interface, and what the player can do to it.
 import ./day { Day, Tally }
+import ./sea
 import ./season { DayNumber }
 
 pub type Phase = briefing | playing | paused | evening
@@ -32,6 +33,9 @@ pub fn App.new(seed: Int, number: DayNumber, take earlier: List<Outcome> = []) -
 
 // How each day has gone, including today as far as it has been played.
 pub fn App.outcomes(self) -> List<Outcome> {
+  claim result.size == @earlier.size + if @phase is :briefing { 0 } else { 1 }
+  claim every i in 0..@earlier.size { result[i] == @earlier[i] }
+
   if @phase is :briefing { return copy @earlier }
   copy @earlier + [Outcome { number: @number, tally: @day.tally(), par: @par }]
 }
@@ -66,6 +70,17 @@ pub fn App.tick(edit self) {
     @day.now == old @day.now + 1 and @phase == if @day.is_over() { :evening } else { :playing }
   } else {
     self == old self
+  }
+
+  // The clock sends no canoe in, and never ends the day on one that could still come home.
+  claim every i in 0..@day.canoes.size {
+    if old @day.canoes[i].stage is :waiting { @day.canoes[i].stage is :waiting }
+  }
+
+  claim if old @phase is :playing and @phase is :evening {
+    every boat in @day.canoes {
+      boat.stage is not :crossing(_) and (boat.stage is not :waiting or @day.now >= sea.dusk)
+    }
   }
 
   if @phase is not :playing { return }
