@@ -3,6 +3,9 @@
 ## Open questions
 - The spec doesn't say whether several canoes may cross at once. Here the gap in the bar takes one at a time, since otherwise the whole fleet would come home in the first lull.
 - It doesn't say when waiting ends. Here no signal can be seen after dusk, and the baskets in a canoe that was never signaled count as still aboard.
+- Must the "score to beat" be beatable? Here it's just the lookout's score. On about 4 in 10 seeds of days 1, 2 and 5, no signals that land every basket do better than hers. On day 1 of seed 20 she gets the top price for all of it. It could be called a score to match, or she could be made slower.
+- Should r ask before it forgets a finished day? Here it doesn't, and quitting after it leaves that day out of the results. The best try could be kept instead.
+- Will it be played over a link that buffers, such as ssh? The clock only waits once the terminal stops taking output, so the day runs on until such a buffer is full. It could wait for the terminal to answer each frame, but then a distant player's game would always be slower.
 
 ## Rules that must always hold
 1. Every basket is counted once, as landed, lost or still aboard.
@@ -23,6 +26,6 @@
 - A float's reading is its last crest's height above still water, so a ripple in a lull can read 0.0 or less.
 - Behind the bar the waves are drawn dying away, and nothing breaks there.
 - The lookout calls the lulls on day 1 only, and a call stays good for 0.75 seconds. On day 5, fog hides the floats and the open water.
-- A spill or a landing is announced for 3 seconds, beside any call of the lookout's. If both have just happened, the spill is shown.
+- A spill or a landing is announced for 3 seconds, beside any call of the lookout's. If one canoe has just landed and another has just spilled, the spill is shown.
 - Trying a day again brings the same sea and catch, and replaces the earlier result.
 - The game pauses if the window gets too small. On a slow or stalled terminal it waits for each frame to be taken, and never skips ahead.
