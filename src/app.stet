@@ -17,7 +17,7 @@ pub type App {
   pub readonly chosen: Size? = 0,
   earlier: List<Outcome>,
 }
-  // Whatever has been pressed, the sea and the score to beat are the ones that the seed dealt.
+  // Whatever has been pressed, the sea and the score to match are the ones that the seed dealt.
   claim @day.sea == season.deal(@seed, @number).day.sea
   claim @par == season.deal(@seed, @number).par
   claim every method { @seed == old @seed }

@@ -1,5 +1,5 @@
 // The old lookout, who never misreads the sea. She shows that a day can be won, sets the score to
-// beat, and calls the lulls for a beginner.
+// match, and calls the lulls for a beginner.
 import ./canoe { Canoe, Load }
 import ./day { Day }
 import ./sea { Sea, bar_inside, dusk }

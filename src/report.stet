@@ -17,7 +17,7 @@ pub fn verdict(outcome: Outcome) -> Text {
 
 fn praise(coins: Int, par: Int) -> Str {
   if coins > par { return "You beat the old lookout!" }
-  if coins == par { return "The old lookout couldn't have done better." }
+  if coins == par { return "You matched the old lookout!" }
   if coins * 10 >= par * 9 { return "The old lookout nods." }
   if coins * 4 >= par * 3 { "The crews will trust you again." } else { "The crews are muttering." }
 }

@@ -28,7 +28,7 @@ expect verdict(Outcome { ..first, tally: Tally { landed: 18, aboard: 1, coins: 1
 
 test praise {
   201, 200 => "You beat the old lookout!"
-  200, 200 => "The old lookout couldn't have done better."
+  200, 200 => "You matched the old lookout!"
   180, 200 => "The old lookout nods."
   179, 200 => "The crews will trust you again."
   150, 200 => "The crews will trust you again."

@@ -87,7 +87,7 @@ fn propose(today: Plan, edit rng: random.Rng) -> Day {
 
 // Proposes days until there's one on which the lookout lands every basket.
 pub fn deal(seed: Int, number: DayNumber) -> Deal {
-  // No day is rigged, and the score to beat is one that she really made.
+  // No day is rigged, and the score to match is one that she really made.
   claim result.day.is_morning()
   claim every boat in lookout.play(result.day).canoes { boat.landed == boat.load }
   claim result.par == lookout.play(result.day).tally().coins

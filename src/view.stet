@@ -104,7 +104,11 @@ fn briefing(edit app: App) {
       for paragraph in instructions { ui.text(paragraph) }
     }
 
-    ui.text("{season.plan(app.number).advice} The score to beat is {app.par} coins.")
+    ui.column(() => {
+      ui.text(season.plan(app.number).advice)
+      ui.text("The score to match is {app.par} coins.")
+    })
+
     if ui.is_pressed(:enter, help: "begin") { app.play() }
   })
 }

@@ -101,6 +101,15 @@ test "a day played well matches the lookout, and Enter brings the next" {
   expect screen.text().contains("Full nets") and screen.app.outcomes().size == 1
 }
 
+test "the score in the briefing can be matched from the keyboard, on any day" {
+  set_time_limit(120s)
+  var screen = Screen { app: App.new(20, each(1..=5)), session: ui.Session.new((76, 20)) }
+  expect screen.text().contains("The score to match is {screen.app.par} coins.")
+  screen.press("\r")
+  screen.play_well()
+  expect screen.text().contains("Every basket is on the beach. You matched the old lookout!")
+}
+
 test "the season ends after the last day, which can be tried again" {
   set_time_limit(120s)
   var screen = Screen.new(5)
