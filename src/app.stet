@@ -16,6 +16,8 @@ pub type App {
   // The canoe that the next signal is for, or none once they've all been signaled.
   pub readonly chosen: Size? = 0,
   earlier: List<Outcome>,
+  // The best of today's finished tries, leaving out the one that's on the screen.
+  previous_best: Tally? = none,
 }
   // Whatever has been pressed, the sea and the score to match are the ones that the seed dealt.
   claim @day.sea == season.deal(@seed, @number).day.sea
@@ -31,13 +33,31 @@ pub fn App.new(seed: Int, number: DayNumber, take earlier: List<Outcome> = []) -
   App { seed, number, day: dealt.day, par: dealt.par, earlier }
 }
 
-// How each day has gone, including today as far as it has been played.
+// The try that's on the screen, as far as it has been played.
+pub fn App.this_try(self) -> Outcome { Outcome { number: @number, tally: @day.tally(), par: @par } }
+
+// The earlier try that stays as today's result, unless this one has finished with more coins.
+pub fn App.standing_best(self) -> Tally? {
+  previous = try @previous_best
+  if @phase is :evening and @day.tally().coins > previous.coins { none } else { previous }
+}
+
+// Today's result, or none if no try has reached its evening.
+pub fn App.best(self) -> Tally? {
+  if @standing_best() is some(standing) { return standing }
+  if @phase is :evening { @day.tally() } else { none }
+}
+
+// How each day has gone. Until a try is finished, today counts as far as it has been played.
 pub fn App.outcomes(self) -> List<Outcome> {
-  claim result.size == @earlier.size + if @phase is :briefing { 0 } else { 1 }
+  claim result.size == @earlier.size + if @phase is :briefing and @best() is none { 0 } else { 1 }
   claim every i in 0..@earlier.size { result[i] == @earlier[i] }
 
-  if @phase is :briefing { return copy @earlier }
-  copy @earlier + [Outcome { number: @number, tally: @day.tally(), par: @par }]
+  if @best() is some(tally) {
+    return copy @earlier + [Outcome { number: @number, tally, par: @par }]
+  }
+
+  if @phase is :briefing { copy @earlier } else { copy @earlier + [@this_try()] }
 }
 
 pub fn App.play(edit self) {
@@ -48,19 +68,21 @@ pub fn App.pause(edit self) {
   if @phase is :playing { @phase = :paused }
 }
 
-// The same sea and the same catch come back, and the earlier try is forgotten.
+// The same sea and the same catch come back, and the best finished try is kept.
 pub fn App.retry(edit self) {
   claim @day == season.deal(@seed, @number).day and @phase is :briefing
 
+  kept = @best()
   self = App.new(@seed, @number, @earlier)
+  @previous_best = kept
 }
 
 pub fn App.next_day(edit self) {
   require @phase is :evening and @number < season.last_day
 
   claim @number == old @number + 1 and @day == season.deal(@seed, @number).day
-  claim @earlier
-    == old @earlier + [Outcome { number: old @number, tally: (old @day).tally(), par: old @par }]
+  claim (old self).best() is some(tally)
+    and @earlier == old @earlier + [Outcome { number: old @number, tally, par: old @par }]
 
   self = App.new(@seed, @number + 1, @outcomes())
 }

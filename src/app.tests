@@ -11,15 +11,18 @@ test "the season's results have each day once, however often it was tried" {
     dealt = season.deal(7, number)
     expect app.day == dealt.day and app.outcomes() == results
 
-    // A try in which nothing is landed, given up in the middle or in the evening.
+    // A try in which nothing is landed. It's kept only if it reaches its evening.
     app.play()
     for _ in 0..(if number % 2 == 0 { 101 } else { 5000 }) { app.tick() }
     app.pause()
     app.retry()
-    expect app.day == dealt.day and app.outcomes() == results
+    idle = Outcome { number, tally: dealt.day.tally(), par: dealt.par }
+    expect app.day == dealt.day
+    expect app.outcomes() == if number % 2 == 0 { copy results } else { copy results + [idle] }
 
     app.play_carelessly()
-    results.push(Outcome { number, tally: app.day.tally(), par: dealt.par })
+    careless = Outcome { number, tally: app.day.tally(), par: dealt.par }
+    results.push(if number % 2 == 0 or careless.tally.coins > 0 { careless } else { idle })
     expect app.outcomes() == results
     if number < season.last_day { app.next_day() }
   }

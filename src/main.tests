@@ -158,3 +158,56 @@ test "however slow the terminal is, it shows every tick that's played" (delays: 
     expect screens.has(frame.text())
   }
 }
+
+// Types one try at day 1 of seed 20, from its briefing at `start`. Each signal is given by its
+// second, and the canoes go in order: Tern, Petrel and Gannet.
+fn type_try(start: Duration, signals: [Duration]) {
+  Stdin.after(start, "\r")
+  for at in signals { Stdin.after(start + at + 10ms, " ") }
+}
+
+// The rows of the ledger that was printed on leaving, with one space between their words.
+fn printed_rows() -> List<Text> {
+  output = Stdout.out.utf8_lossy()
+  (_, some(printed)) = output.cut_text("Breakers, seed 20\n") else panic("no seed was printed")
+  printed.lines()[1..].map(line => line.words().list().join(" "))
+}
+
+type Exit = quit | ctrl_c | terminate | hang_up
+
+fn leave(exit: Exit, at: Duration) {
+  match exit {
+    :quit => Stdin.after(at, "qq")
+    :ctrl_c => Stdin.after(at, "\x03")
+    :terminate => Signals.after(at, :term)
+    :hang_up => Signals.after(at, :hup)
+  }
+}
+
+test "a finished day is printed, however and wherever I leave the next try" {
+  set_time_limit(120s)
+  run_as_written()
+  Env.arguments = ["--seed", "20"]
+  type_try(1s, [500ms, 12s, 26s])
+  Stdin.after(45s, each("r", "r\r ", "r\r p", "r\r pr"))
+  leave(each(Exit.all), 46s)
+  _ = main()
+  expect printed_rows() == ["1 A gentle swell 18 0 0 180 180"]
+}
+
+test "a try that's given up doesn't replace a finished one, even if it has earned more" {
+  set_time_limit(120s)
+  run_as_written()
+  Env.arguments = ["--seed", "20"]
+  (has_finished, row) = each((true, "0 0 18 0 180"), (false, "8 0 10 80 180"))
+  if has_finished {
+    type_try(1s, [])
+    Stdin.after(155s, "r")
+  }
+
+  type_try(156s, [500ms])
+  leave(:ctrl_c, 176s)
+  expect main() == 130
+  expect screens_shown().any(screen => screen.contains("8 landed · 0 lost · 10 aboard · 80 coins"))
+  expect printed_rows() == ["1 A gentle swell {row}"]
+}

@@ -121,12 +121,13 @@ fn paused(edit app: App) {
 }
 
 fn evening(edit app: App) {
-  outcomes = app.outcomes()
   is_last = app.number == season.last_day
   dialog(if is_last { "The season is over" } else { "The end of day {app.number}" }, () => {
-    ui.text(report.verdict(outcomes[outcomes.size - 1]))
+    ui.text(report.verdict(app.this_try()))
     ui.column(() => {
-      for row, line in report.ledger(outcomes) { ui.label(line, style: Style { dim: row == 0 }) }
+      for row, line in report.ledger(app.outcomes()) {
+        ui.label(line, style: Style { dim: row == 0 })
+      }
     })
 
     if not is_last and ui.is_pressed(:enter, help: "next day") { app.next_day() }

@@ -118,7 +118,9 @@ test "the season ends after the last day, which can be tried again" {
   screen.press("\r")
   expect screen.text().contains("The season is over") and screen.text().contains("still at sea")
   screen.press("r")
-  expect screen.app.day == morning and screen.app.outcomes().is_empty()
+  expect screen.app.day == morning
+  expect screen.app.outcomes().map(outcome => (outcome.number, outcome.tally))
+    == [(5, morning.tally())]
 }
 
 test "a pause stops the clock and the signals, and q asks before it quits" {
@@ -275,7 +277,8 @@ test "trying a later day again keeps the earlier one, and the evening judges the
   expect screen.text().contains("Night has fallen")
   for line in report.ledger(first) { expect screen.text().contains(line) }
   screen.press("r")
-  expect screen.app.day == morning.day and screen.app.outcomes() == first
+  second = app.Outcome { number: 2, tally: morning.day.tally(), par: morning.par }
+  expect screen.app.day == morning.day and screen.app.outcomes() == first + [second]
 }
 
 type Key = Int where 0 <= it <= 12
