@@ -1,5 +1,6 @@
 // The evening's reckoning, in words and as a table.
 import ./app { Outcome }
+import ./day { Tally }
 import ./season
 
 pub fn verdict(outcome: Outcome) -> Text {
@@ -20,6 +21,10 @@ fn praise(coins: Int, par: Int) -> Str {
   if coins == par { return "You matched the old lookout!" }
   if coins * 10 >= par * 9 { return "The old lookout nods." }
   if coins * 4 >= par * 3 { "The crews will trust you again." } else { "The crews are muttering." }
+}
+
+pub fn best_stands(tried: Tally, best: Tally) -> Text {
+  "This try made {tried.coins} coins. Your best, {best.coins}, stands."
 }
 
 // A heading, a line for each day and, if there are several, their total.

@@ -1,5 +1,3 @@
-import ./day { Tally }
-
 const first = Outcome { number: 1, tally: Tally { landed: 19, coins: 186 }, par: 185 }
 
 const second = Outcome {

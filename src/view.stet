@@ -107,6 +107,7 @@ fn briefing(edit app: App) {
     ui.column(() => {
       ui.text(season.plan(app.number).advice)
       ui.text("The score to match is {app.par} coins.")
+      if app.best() is some(best) { ui.text("Your best so far is {best.coins}.") }
     })
 
     if ui.is_pressed(:enter, help: "begin") { app.play() }
@@ -124,6 +125,7 @@ fn evening(edit app: App) {
   is_last = app.number == season.last_day
   dialog(if is_last { "The season is over" } else { "The end of day {app.number}" }, () => {
     ui.text(report.verdict(app.this_try()))
+    if app.standing_best() is some(best) { ui.text(report.best_stands(app.day.tally(), best)) }
     ui.column(() => {
       for row, line in report.ledger(app.outcomes()) {
         ui.label(line, style: Style { dim: row == 0 })

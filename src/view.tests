@@ -306,3 +306,78 @@ test "only the clock and Space change the day, whatever else is pressed" (steps:
     expect screen.app.day == model
   }
 }
+
+// The briefing of day 1 of seed 20, in the smallest window. Tern has 8 baskets, Petrel 6 and
+// Gannet 4.
+fn Screen.seed_20() -> Screen {
+  Screen { app: App.new(20, 1), session: ui.Session.new((76, 20)) }
+}
+
+// Plays from the briefing to the evening, pressing Space at each of these times.
+fn Screen.finish(edit self, signals: [Duration]) {
+  @press("\r")
+  while @app.phase is :playing {
+    if signals.has(tick * @app.day.now) { @press(" ") }
+    @app.tick()
+  }
+}
+
+fn gannet_at(time: Duration) -> [Duration; 3] { [500ms, 12s, time] }
+
+// What's inside the dialog's border, on one line, with one space between its words.
+fn Screen.dialog(edit self) -> Text {
+  text = @text()
+  insides = text.lines().filter_map(line => line.split_text("│").get(1))
+  insides.join(" ").words().list().join(" ")
+}
+
+test "the briefing gives my best once I've finished the day" {
+  var screen = Screen.seed_20()
+  expect screen.dialog().contains("The score to match is 180 coins.")
+  screen.press("\r pr")
+  expect screen.dialog().contains("The canoes are back") and not screen.dialog().contains("best")
+
+  screen.finish(gannet_at(26s))
+  expect screen.dialog().contains("Every basket is on the beach. You matched the old lookout!")
+  screen.press("r")
+  expect screen.dialog().contains("The score to match is 180 coins. Your best so far is 180.")
+}
+
+test "a worse try gets its own verdict, and the best one stands for the season" {
+  var screen = Screen.seed_20()
+  screen.finish(gannet_at(26s))
+  screen.press("r")
+  screen.finish(gannet_at(24s))
+  expect screen.dialog().contains("The breakers took 2 baskets. The crews will trust you again.")
+  expect screen.dialog().contains("This try made 160 coins. Your best, 180, stands.")
+  expect screen.dialog().contains("1 A gentle swell 18 0 0 180 180")
+  expect screen.text().contains("16 landed · 2 lost · 0 aboard · 160 coins")
+  expect screen.text().contains("●●××") and screen.text().contains(" 20 coins")
+
+  screen.press("\r")
+  screen.finish([])
+  expect screen.dialog().contains("1 A gentle swell 18 0 0 180 180 2 Full nets 0 0 34 0 318")
+  expect screen.dialog().contains("Season 18 0 34 180 498")
+  expect not screen.dialog().contains("stands")
+}
+
+test "a better try replaces the earlier one" {
+  var screen = Screen.seed_20()
+  screen.finish(gannet_at(24s))
+  expect screen.dialog().contains("1 A gentle swell 16 2 0 160 180")
+  screen.press("r")
+  screen.finish(gannet_at(26s))
+  expect screen.dialog().contains("1 A gentle swell 18 0 0 180 180")
+  expect not screen.dialog().contains("stands")
+}
+
+test "on a tie, the earlier try's whole row stays" {
+  var screen = Screen.seed_20()
+  screen.finish([500ms, 12s])
+  expect screen.dialog().contains("1 A gentle swell 14 0 4 140 180")
+  screen.press("r")
+  screen.finish(gannet_at(23s))
+  expect screen.dialog().contains("The breakers took 4 baskets.")
+  expect screen.dialog().contains("This try made 140 coins. Your best, 140, stands.")
+  expect screen.dialog().contains("1 A gentle swell 14 0 4 140 180")
+}
