@@ -77,8 +77,13 @@ pub fn App.retry(edit self) {
   @previous_best = kept
 }
 
+pub fn App.can_go_on(self) -> Bool {
+  @phase is not :playing and @best() is not none and @number < season.last_day
+}
+
+// Today's result is kept, and a try that's under way is given up.
 pub fn App.next_day(edit self) {
-  require @phase is :evening and @number < season.last_day
+  require @can_go_on()
 
   claim @number == old @number + 1 and @day == season.deal(@seed, @number).day
   claim (old self).best() is some(tally)

@@ -211,3 +211,13 @@ test "a try that's given up doesn't replace a finished one, even if it has earne
   expect screens_shown().any(screen => screen.contains("8 landed · 0 lost · 10 aboard · 80 coins"))
   expect printed_rows() == ["1 A gentle swell {row}"]
 }
+
+test "after n, quitting prints just the day that was kept" {
+  set_time_limit(120s)
+  run_as_written()
+  Env.arguments = ["--seed", "20"]
+  type_try(1s, [500ms, 12s, 24s])
+  Stdin.after(45s, "r\rpnnq")
+  expect main() == 0
+  expect printed_rows() == ["1 A gentle swell 16 2 0 160 180"]
+}

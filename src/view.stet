@@ -97,6 +97,11 @@ fn dialog(heading: Str, children: fn()) {
   })
 }
 
+// A player who has finished the day needn't play out another try.
+fn offer_next_day(edit app: App) {
+  if app.can_go_on() and ui.is_pressed(:char('n'), help: "next day") { app.next_day() }
+}
+
 fn briefing(edit app: App) {
   is_first = app.outcomes().is_empty()
   dialog(if is_first { "Waiting Beyond the Breakers" } else { title(app) }, () => {
@@ -111,6 +116,7 @@ fn briefing(edit app: App) {
     })
 
     if ui.is_pressed(:enter, help: "begin") { app.play() }
+    offer_next_day(edit app)
   })
 }
 
@@ -118,6 +124,7 @@ fn paused(edit app: App) {
   dialog("Paused", () => {
     if ui.is_pressed(:char('p'), help: "go on") or ui.is_pressed(:enter) { app.play() }
     if ui.is_pressed(:char('r'), help: "start the day again") { app.retry() }
+    offer_next_day(edit app)
   })
 }
 
@@ -132,7 +139,7 @@ fn evening(edit app: App) {
       }
     })
 
-    if not is_last and ui.is_pressed(:enter, help: "next day") { app.next_day() }
+    if app.can_go_on() and ui.is_pressed(:enter, help: "next day") { app.next_day() }
     if ui.is_pressed(:char('r'), help: "try this day again") { app.retry() }
   })
 }

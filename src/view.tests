@@ -381,3 +381,45 @@ test "on a tie, the earlier try's whole row stays" {
   expect screen.dialog().contains("This try made 140 coins. Your best, 140, stands.")
   expect screen.dialog().contains("1 A gentle swell 14 0 4 140 180")
 }
+
+fn Screen.ignores_n(edit self) -> Bool {
+  shown = @text()
+  before = copy @app
+  @press("n")
+  @app == before and @text() == shown and not shown.contains("n next day")
+}
+
+test "n goes on with the kept result, from the briefing or the pause" {
+  var screen = Screen.seed_20()
+  screen.finish(gannet_at(24s))
+  kept = screen.app.outcomes()
+  screen.press(each("r", "r\rp", "r\r q"))
+  expect screen.dialog().contains("n next day")
+  screen.press("n")
+  expect screen.dialog().contains("The score to match is 318 coins.")
+  expect not screen.dialog().contains("best") and screen.ignores_n()
+  expect screen.app.day == season.deal(20, 2).day and screen.app.outcomes() == kept
+}
+
+test "n does nothing until a try has finished" {
+  var screen = Screen.seed_20()
+  screen.press(each("", "\r", "\rp", "\rpr"))
+  expect screen.ignores_n()
+}
+
+test "n does nothing in the evening, during play, or in a window that's too small" {
+  var screen = Screen.seed_20()
+  screen.finish(gannet_at(26s))
+  expect screen.ignores_n()
+  screen.press("r\r")
+  expect screen.ignores_n()
+  screen.session.resize((75, 20))
+  expect screen.ignores_n()
+}
+
+test "n does nothing on the last day" {
+  var screen = Screen { app: App.new(20, 5), session: ui.Session.new((76, 20)) }
+  screen.finish([])
+  screen.press(each("r", "r\rp"))
+  expect screen.ignores_n()
+}
