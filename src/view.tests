@@ -423,3 +423,99 @@ test "n does nothing on the last day" {
   screen.press(each("r", "r\rp"))
   expect screen.ignores_n()
 }
+
+test "every dialog fits whole in the smallest window, all through a season" {
+  set_time_limit(120s)
+  var screen = Screen.seed_20()
+  for number in 1..=season.last_day {
+    next = if number < season.last_day { "n next day" } else { "" }
+    screen.expect_whole([season.plan(number).advice, "The score to match", "enter begin"])
+    screen.finish([500ms])
+    screen.press("r")
+    screen.expect_whole([season.plan(number).advice, "Your best so far", "enter begin", next])
+    screen.press("\rp")
+    screen.expect_whole(["p go on", "r start the day again", next])
+
+    // The longest evening has a verdict of two lines, and a best that stands.
+    screen.finish([])
+    ledger = report.ledger(screen.app.outcomes()).join(" ").words().list().join(" ")
+    screen.expect_whole([
+      "Night has fallen",
+      "muttering.",
+      "stands.",
+      ledger,
+      "r try this day again",
+    ])
+    screen.press("\r")
+  }
+
+  expect screen.app.outcomes().size == 5 and screen.text().contains("The season is over")
+}
+
+fn Screen.expect_whole(edit self, parts: [Str]) {
+  (text, inside) = (@text(), @dialog())
+  expect text.contains("╭") and text.contains("╯") and not inside.contains("…")
+  for part in parts { expect inside.contains(part) }
+  expect inside.ends_with("q quit")
+}
+
+// `dawdle` begins a try, signals one canoe and waits. `finish` plays on to the evening, and signals
+// whichever canoe is chosen every so many seconds.
+type Move = enter | signal | pause | retry | next | dawdle(u8) | finish(u8)
+
+// The ticket's words: the first of the finished tries that has the most coins.
+fn best_of(finished: [app.Outcome], number: Int) -> app.Outcome? {
+  tries = finished.filter(it => it.number == number)
+  tries.first_where(it => tries.all(other => other.tally.coins <= it.tally.coins))
+}
+
+test "whatever is pressed, the results are each day's best finished try" (
+  first_day: season.DayNumber,
+  moves: [Move; 24],
+) {
+  set_time_limit(120s)
+  var screen = Screen { app: App.new(20, first_day), session: ui.Session.new((76, 20)) }
+  var finished = List<app.Outcome>(), number: Int = first_day
+  for move in moves {
+    phase = screen.app.phase
+    may_go_on = number < 5 and finished.any(it => it.number == number)
+    if may_go_on and (move, phase) is (:enter, :evening) | (:next, :briefing | :paused) {
+      number += 1
+    }
+
+    match move {
+      :enter => screen.press("\r")
+      :signal => screen.press(" ")
+      :pause => screen.press("p")
+      :retry => screen.press(if phase is :playing { "pr" } else { "r" })
+      :next => screen.press("n")
+      :dawdle(seconds) => if phase is :briefing | :evening {
+        screen.press("r\r ")
+        for _ in 0..sea.ticks_per_second * Int(seconds) { screen.app.tick() }
+      }
+      :finish(seconds) => if phase is not :evening {
+        screen.finish(List.filled_by(5, turn => 1s * seconds * turn))
+      }
+    }
+
+    tried = app.Outcome {
+      number: screen.app.number,
+      tally: screen.app.day.tally(),
+      par: screen.app.par,
+    }
+
+    has_played = phase is not :evening or move is :dawdle(_)
+    if has_played and screen.app.phase is :evening { finished.push(tried) }
+
+    var results = List.filled_by(5, at => at + 1).filter_map(it => best_of(finished, it))
+    if best_of(finished, number) is none and screen.app.phase is not :briefing {
+      results.push(tried)
+    }
+
+    expect screen.app.number == number and screen.app.outcomes() == results
+
+    // The evening speaks of a best that stands unless this try made more than all before it.
+    rivals = finished.count(it => it.number == number and it.tally.coins >= tried.tally.coins)
+    expect screen.dialog().contains("stands.") == (screen.app.phase is :evening and rivals > 1)
+  }
+}
