@@ -15,7 +15,7 @@ pub type App {
   pub readonly phase: Phase = :briefing,
   // The canoe that the next signal is for, or none once they've all been signaled.
   pub readonly chosen: Size? = 0,
-  earlier: List<Outcome>,
+  earlier: List<Outcome> = [],
   // The best of today's finished tries, leaving out the one that's on the screen.
   previous_best: Tally? = none,
 }
@@ -27,10 +27,49 @@ pub type App {
   claim every method except [next_day] { @number == old @number and @earlier == old @earlier }
   // Only the clock and a signal touch a day that's under way.
   claim every method except [tick, signal, retry, next_day] { @day == old @day }
+  // A try is finished only when its day is over, and today's result is the best such try.
+  claim if @phase is :evening { @day.is_over() }
+  claim every method except [next_day] {
+    has_just_finished = @phase is :evening and old @phase is not :evening
+    @best()
+      == if has_just_finished { better((old self).best(), @day.tally()) } else { (old self).best() }
+  }
+  // Nothing takes a finished day's row away, or lowers its coins.
+  claim every method {
+    every i in 0..(old self).finished_days() {
+      (was, now) = ((old self).outcomes()[i], @outcomes()[i])
+      i < @finished_days() and now.number == was.number and now.tally.coins >= was.tally.coins
+    }
+  }
+  // Each day counts once, and each of its baskets does too.
+  claim every i in 0..@earlier.size { @earlier[i].number == @number - @earlier.size + i }
+  claim every outcome in @earlier {
+    counts_all(outcome.tally, season.deal(@seed, outcome.number).day)
+  }
+  claim if @previous_best is some(tally) { counts_all(tally, season.deal(@seed, @number).day) }
+  claim baskets(@day) == baskets(season.deal(@seed, @number).day)
 
-pub fn App.new(seed: Int, number: DayNumber, take earlier: List<Outcome> = []) -> App {
+// The try with more coins, or on a tie, the earlier one.
+spec fn better(earlier: Tally?, later: Tally) -> Tally? {
+  if earlier is some(tally) and tally.coins >= later.coins { tally } else { later }
+}
+
+// How many of the outcomes are from finished tries.
+spec fn App.finished_days(self) -> Int {
+  @earlier.size + if @phase is :evening or @previous_best is not none { 1 } else { 0 }
+}
+
+spec fn baskets(today: Day) -> Int { today.canoes.sum(boat => boat.load) }
+
+spec fn counts_all(tally: Tally, dealt: Day) -> Bool {
+  tally.landed + tally.lost + tally.aboard == baskets(dealt)
+}
+
+pub fn App.new(seed: Int, number: DayNumber) -> App {
+  claim result.outcomes().is_empty()
+
   dealt = season.deal(seed, number)
-  App { seed, number, day: dealt.day, par: dealt.par, earlier }
+  App { seed, number, day: dealt.day, par: dealt.par }
 }
 
 // The try that's on the screen, as far as it has been played.
@@ -52,6 +91,15 @@ pub fn App.best(self) -> Tally? {
 pub fn App.outcomes(self) -> List<Outcome> {
   claim result.size == @earlier.size + if @phase is :briefing and @best() is none { 0 } else { 1 }
   claim every i in 0..@earlier.size { result[i] == @earlier[i] }
+  claim if result.size > @earlier.size {
+    result[@earlier.size]
+      == Outcome { number: @number, tally: @best() else @day.tally(), par: @par }
+  }
+
+  claim every i in 0..result.size {
+    result[i].number == result[0].number + i
+      and counts_all(result[i].tally, season.deal(@seed, result[i].number).day)
+  }
 
   if @best() is some(tally) {
     return copy @earlier + [Outcome { number: @number, tally, par: @par }]
@@ -72,9 +120,7 @@ pub fn App.pause(edit self) {
 pub fn App.retry(edit self) {
   claim @day == season.deal(@seed, @number).day and @phase is :briefing
 
-  kept = @best()
-  self = App.new(@seed, @number, @earlier)
-  @previous_best = kept
+  self = App { ..App.new(@seed, @number), earlier: copy @earlier, previous_best: @best() }
 }
 
 pub fn App.can_go_on(self) -> Bool {
@@ -86,10 +132,11 @@ pub fn App.next_day(edit self) {
   require @can_go_on()
 
   claim @number == old @number + 1 and @day == season.deal(@seed, @number).day
+  claim @phase is :briefing and @best() is none
   claim (old self).best() is some(tally)
     and @earlier == old @earlier + [Outcome { number: old @number, tally, par: old @par }]
 
-  self = App.new(@seed, @number + 1, @outcomes())
+  self = App { ..App.new(@seed, @number + 1), earlier: @outcomes() }
 }
 
 pub fn App.tick(edit self) {
