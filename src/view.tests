@@ -494,7 +494,7 @@ test "whatever is pressed, the results are each day's best finished try" (
         for _ in 0..sea.ticks_per_second * Int(seconds) { screen.app.tick() }
       }
       :finish(seconds) => if phase is not :evening {
-        screen.finish(List.filled_by(5, turn => 1s * seconds * turn))
+        screen.finish(List.filled_by(5, turn => 1s * seconds * (turn + 1)))
       }
     }
 
