@@ -22,6 +22,7 @@ pub type Canoe {
   pub readonly lost: Size = 0,
   pub readonly landed: Size = 0,
   pub readonly stage: Stage = :waiting,
+  pub readonly signaled_at: Size? = none,
   pub readonly last_spill: Spill? = none,
 }
   // Every basket is counted once.
@@ -71,12 +72,12 @@ pub fn Canoe.distance(self, now: Int) -> Int {
   }
 }
 
-pub fn Canoe.start(edit self, now: Int) {
+pub fn Canoe.start(edit self, now: Size) {
   require @stage is :waiting
 
-  claim self == Canoe { ..old self, stage: :crossing(now) }
+  claim self == Canoe { ..old self, stage: :crossing(now), signaled_at: now }
 
-  @stage = :crossing(now)
+  (@stage, @signaled_at) = (:crossing(now), now)
 }
 
 // If a breaker has reached the canoe in this tick, returns how much too tall it is. A canoe that
@@ -162,4 +163,16 @@ pub fn Canoe.advance(edit self, waters: Sea, now: Int) {
   }
 
   if @distance(now) == 0 { (@stage, @landed, @aboard) = (:home(now), @aboard, 0) }
+}
+
+// The canoe as it was at an earlier moment, before any signal given in that moment. Only its signal
+// has to be remembered, since the sea decides the rest.
+pub fn Canoe.as_at(self, waters: Sea, moment: Size) -> Canoe {
+  var boat = Canoe.new(@load)
+  if @signaled_at is some(since) and since < moment {
+    boat.start(since)
+    for now in since..moment { boat.advance(waters, now + 1) }
+  }
+
+  boat
 }

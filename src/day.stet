@@ -116,6 +116,13 @@ pub fn Day.tick(edit self) {
   for edit boat in @canoes { boat.advance(@sea, @now) }
 }
 
+// The day as it was at one of its moments, before any signal given in that moment.
+pub fn Day.as_at(self, moment: Size) -> Day {
+  require moment <= @now
+
+  Day { sea: @sea, canoes: @canoes.map(boat => boat.as_at(@sea, moment)), now: moment }
+}
+
 // A canoe that was signaled before dusk still finishes its crossing.
 pub fn Day.is_over(self) -> Bool {
   @canoes.all(boat => boat.stage is :home(_) or (boat.stage is :waiting and @now >= dusk))

@@ -78,3 +78,28 @@ test "any signals leave the books balanced and the sea alone" (
     expect today.sea == rough and today.canoes.count(boat => today.is_in_gap(boat)) <= 1
   }
 }
+
+test "a moment is shown before the signal that was given in it" {
+  var today = Day.new(calm, [4, 10])
+  today.wait(30)
+  today.signal(1)
+  today.wait(400)
+  expect today.as_at(0) == Day.new(calm, [4, 10])
+  expect today.as_at(30).canoes[1] == Canoe.new(10)
+  expect today.as_at(31).canoes[1].stage == :crossing(30)
+  expect today.as_at(430) == today
+}
+
+test "every moment of a day comes back as it was" (loads: [Load; 3], steps: [(u8, Slot); 6]) {
+  var today = Day.new(rough, loads)
+  var moments: List<Day> = [today]
+  for (ticks, index) in steps {
+    today.signal(index) catch _ {}
+    for _ in 0..ticks {
+      today.tick()
+      moments.push(today)
+    }
+  }
+
+  for moment, was in moments { expect today.as_at(moment) == was }
+}
