@@ -7,7 +7,8 @@ import ./sea { Sea, bar_inside, dusk }
 // She only calls a lull that would forgive a signal this many ticks late.
 const reaction_ticks = 15
 
-fn crosses_dry(waters: Sea, load: Load, start: Int) -> Bool {
+// Whether a canoe that's signaled at `start` would lose nothing.
+pub fn crosses_dry(waters: Sea, load: Load, start: Size) -> Bool {
   var boat = Canoe.new(load)
   boat.start(start)
   for ticks in 1..canoe.ticks_to(load, bar_inside - 1) {
