@@ -1,0 +1,56 @@
+// A look back over a finished try: the moment that's shown, and the canoe that's being studied.
+import ./day { Day }
+import ./sea { dusk, ticks_per_second }
+import ./spells
+
+pub type Replay {
+  pub readonly tried: Day,
+  pub readonly chosen: Size,
+  pub readonly moment: Size,
+  pub readonly is_running: Bool = false,
+}
+
+pub type Control = choose(Size) | skip(seconds: Int) | play_or_stop | stop | tick
+
+// It opens on the first canoe to lose a basket, or else on the first of the fleet.
+pub fn Replay.new(take tried: Day) -> Replay {
+  // The gap takes one canoe at a time, so the earlier signal has the earlier spill. A tie, between
+  // canoes that lost nothing, goes to the first.
+  first = tried.canoes.find_min_by(boat => if boat.lost > 0 and boat.signaled_at is some(since) {
+    since
+  } else {
+    dusk
+  })
+
+  Replay.on_canoe(tried, first else panic("a day has no canoes"))
+}
+
+fn Replay.on_canoe(take tried: Day, chosen: Size) -> Replay {
+  moment = tried.canoes[chosen].signaled_at else spells.turn_start(tried, chosen)
+  Replay { tried, chosen, moment }
+}
+
+pub fn Replay.apply(edit self, control: Control) {
+  match control {
+    :choose(index) => if index < @tried.canoes.size { self = Replay.on_canoe(@tried, index) }
+    :skip(seconds) => {
+      @moment = (@moment + seconds * ticks_per_second).clamp(0, @tried.now)
+      @is_running = false
+    }
+    :play_or_stop => @is_running = not @is_running and @moment < @tried.now
+    :stop => @is_running = false
+    :tick => if @is_running {
+      @moment += 1
+      @is_running = @moment < @tried.now
+    }
+  }
+}
+
+pub fn Replay.shown(self) -> Day { @tried.as_at(@moment) }
+
+// The canoe at the head of the queue: the chosen one if it's waiting, and else the first that is.
+pub fn Replay.next_canoe(self) -> Size? {
+  canoes = @shown().canoes
+  if canoes[@chosen].stage is :waiting { return @chosen }
+  canoes.find_where(boat => boat.stage is :waiting)
+}
