@@ -1,5 +1,6 @@
 // The state of the interface, and what the player can do to it.
 import ./day { Day, Tally }
+import ./replay { Control, Replay }
 import ./sea
 import ./season { DayNumber }
 
@@ -15,6 +16,8 @@ pub type App {
   pub readonly phase: Phase = :briefing,
   // The canoe that the next signal is for, or none once they've all been signaled.
   pub readonly chosen: Size? = 0,
+  // The look back that's open, in place of the evening's dialog.
+  pub readonly replay: Replay? = none,
   earlier: List<Outcome> = [],
   // The best of today's finished tries, leaving out the one that's on the screen.
   previous_best: Tally? = none,
@@ -114,7 +117,18 @@ pub fn App.play(edit self) {
 
 pub fn App.pause(edit self) {
   if @phase is :playing { @phase = :paused }
+  @control_replay(:stop)
 }
+
+pub fn App.look_back(edit self) {
+  if @phase is :evening { @replay = Replay.new(@day) }
+}
+
+pub fn App.control_replay(edit self, control: Control) {
+  if edit @replay is some(open) { open.apply(control) }
+}
+
+pub fn App.close_replay(edit self) { @replay = none }
 
 // The same sea and the same catch come back, and the best finished try is kept.
 pub fn App.retry(edit self) {

@@ -21,6 +21,9 @@ const bright = Style { color: :yellow, bold: true }
 
 fn seconds(ticks: Int) -> Int { ticks.ceil_div(ticks_per_second) }
 
+// A moment or a length of time, in seconds to the hundredth.
+pub fn exact_seconds(ticks: Int) -> Text { (F64(ticks) / F64(ticks_per_second)).to_fixed(2) }
+
 fn baskets(count: Int) -> Text { count.with_noun("basket", "baskets") }
 
 pub fn conditions(today: Day) {

@@ -64,6 +64,8 @@ test "the header follows the market, the tide and the light" {
   }
 }
 
+expect [0, 1, 33, 480, 3407].map(exact_seconds) == ["0.00", "0.05", "1.65", "24.00", "170.35"]
+
 expect tally_line(day.Tally { landed: 1, lost: 2, aboard: 3, coins: 9 })
   == "1 landed · 2 lost · 3 aboard · 9 coins"
 

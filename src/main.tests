@@ -120,6 +120,17 @@ test "the day waits for a terminal that has stalled, and then goes on" {
   expect 39 <= app.day.now <= 41
 }
 
+test "a replay waits for a terminal that has stalled, too" {
+  run_as_written()
+  var app = App.new(8, 1)
+  app.play()
+  while app.phase is :playing { app.tick() }
+  Stdin.after(1s, "l ")
+  Stdin.after(13s, "q")
+  run_slowly(edit app, [SlowSpell { from: 2s, to: 12s, lag: 10s }])
+  expect app.replay is some(replay) and 39 <= replay.moment <= 41
+}
+
 // Every screen that the terminal has shown, in order.
 fn screens_shown() -> List<Text> {
   var pane = tui.Pane.new(80, 24, 0), screens = List<Text>()

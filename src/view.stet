@@ -3,10 +3,12 @@ import extra/term_ui as ui
 import extra/tui { Style }
 import ./app { App }
 import ./board
+import ./day { Day }
+import ./replay { Replay }
 import ./report
 import ./scene
 import ./sea
-import ./season
+import ./season { Sight }
 import ./spyglass
 
 const tick = 1s / sea.ticks_per_second
@@ -43,6 +45,12 @@ fn too_small(edit app: App) {
 }
 
 fn game(edit app: App, is_behind: Bool) {
+  if app.replay is some(replay) {
+    look_back(app, replay)
+    replay_keys(edit app, replay, is_behind)
+    return
+  }
+
   beach(app)
   match app.phase {
     :briefing => briefing(edit app)
@@ -54,19 +62,23 @@ fn game(edit app: App, is_behind: Bool) {
 
 fn title(app: App) -> Text { "Day {app.number}: {season.plan(app.number).title}" }
 
-fn beach(app: App) {
-  sight = season.plan(app.number).sight
+fn header_and_pictures(heading: Str, today: Day, chosen: Size?, sight: Sight) {
   ui.row(() => {
-    ui.label(title(app), style: Style { bold: true }, width: :fill)
-    ui.label(board.tally_line(app.day.tally()))
+    ui.label(heading, style: Style { bold: true }, width: :fill)
+    ui.label(board.tally_line(today.tally()))
   })
 
-  board.conditions(app.day)
+  board.conditions(today)
   ui.canvas(
     height: :percent(25),
-    (edit frame) => spyglass.draw(edit frame, app.day.sea, app.day.now, sight),
+    (edit frame) => spyglass.draw(edit frame, today.sea, today.now, sight),
   )
-  ui.canvas((edit frame) => scene.draw(edit frame, app.day, app.chosen, sight))
+  ui.canvas((edit frame) => scene.draw(edit frame, today, chosen, sight))
+}
+
+fn beach(app: App) {
+  sight = season.plan(app.number).sight
+  header_and_pictures(title(app), app.day, app.chosen, sight)
   board.fleet(app.day, app.chosen)
   ui.styled_text(board.status(app.day, app.chosen, sight), wraps: false)
   if app.phase is :playing { ui.key_help() } else { ui.label("") }
@@ -86,6 +98,30 @@ fn playing(edit app: App, is_behind: Bool) {
   if ui.is_pressed(:char('p'), help: "pause") or ui.is_pressed(:char('q'), help: "quit") {
     app.pause()
   }
+}
+
+fn look_back(app: App, replay: Replay) {
+  heading = "Day {app.number} · Look back: {board.exact_seconds(replay.moment)} s"
+  header_and_pictures(heading, replay.shown(), replay.next_canoe(), :clear)
+  ui.key_help()
+}
+
+fn replay_keys(edit app: App, replay: Replay, is_behind: Bool) {
+  if replay.is_running and ui.every("replay", tick) and not is_behind { app.control_replay(:tick) }
+  if ui.is_pressed(:char(' '), help: if replay.is_running { "stop" } else { "play" }) {
+    app.control_replay(:play_or_stop)
+  }
+
+  // Keys that go together share an entry, "left or right move" or "1 to 3 canoe", so that all fit.
+  if ui.is_pressed(:left, help: "or right move") { app.control_replay(:skip(-1)) }
+  if ui.is_pressed(:right) { app.control_replay(:skip(1)) }
+  for index, digit in "12345".char_list() {
+    help = if index == 0 { "to {replay.tried.canoes.size} canoe" } else { "" }
+    if ui.is_pressed(:char(digit), help: help) { app.control_replay(:choose(index)) }
+  }
+
+  if ui.is_pressed(:char('l'), help: "back") { app.close_replay() }
+  if ui.is_pressed(:char('q'), help: "quit") { ui.quit() }
 }
 
 // No dialog answers to Space, so that a late signal can't close one.
@@ -141,5 +177,6 @@ fn evening(edit app: App) {
 
     if app.can_go_on() and ui.is_pressed(:enter, help: "next day") { app.next_day() }
     if ui.is_pressed(:char('r'), help: "try this day again") { app.retry() }
+    if ui.is_pressed(:char('l'), help: "look back") { app.look_back() }
   })
 }

@@ -382,12 +382,14 @@ test "on a tie, the earlier try's whole row stays" {
   expect screen.dialog().contains("1 A gentle swell 14 0 4 140 180")
 }
 
-fn Screen.ignores_n(edit self) -> Bool {
+fn Screen.ignores(edit self, key: Str) -> Bool {
   shown = @text()
   before = copy @app
-  @press("n")
-  @app == before and @text() == shown and not shown.contains("n next day")
+  @press(key)
+  @app == before and @text() == shown
 }
+
+fn Screen.ignores_n(edit self) -> Bool { @ignores("n") and not @shows("n next day") }
 
 test "n goes on with the kept result, from the briefing or the pause" {
   var screen = Screen.seed_20()
@@ -445,6 +447,7 @@ test "every dialog fits whole in the smallest window, all through a season" {
       "stands.",
       ledger,
       "r try this day again",
+      "l look back",
     ])
     screen.press("\r")
   }
@@ -517,5 +520,110 @@ test "whatever is pressed, the results are each day's best finished try" (
     // The evening speaks of a best that stands unless this try made more than all before it.
     rivals = finished.count(it => it.number == number and it.tally.coins >= tried.tally.coins)
     expect screen.dialog().contains("stands.") == (screen.app.phase is :evening and rivals > 1)
+  }
+}
+
+// The look back over day 1 of seed 20, in the smallest window.
+fn Screen.looking_back(signals: [Duration]) -> Screen {
+  var screen = Screen.seed_20()
+  screen.finish(signals)
+  screen.press("l")
+  screen
+}
+
+fn Screen.shows(edit self, part: Str) -> Bool { @text().contains(part) }
+
+fn Screen.is_stopped_at(edit self, seconds: Str) -> Bool {
+  @wait(3)
+  @shows("Look back: {seconds} s") and @shows("space play")
+}
+
+test "l opens a replay that I can move, play and leave" {
+  var screen = Screen.seed_20()
+  screen.finish(gannet_at(24s))
+  (before, shown) = (copy screen.app, screen.text())
+  expect screen.dialog().contains("l look back")
+  screen.press("l")
+  expect screen.is_stopped_at("24.00") and screen.shows("8 landed · 0 lost · 10 aboard · 80 coins")
+  expect screen.app.replay?.shown().canoes[2].stage == :waiting
+
+  screen.press(right + right)
+  expect screen.is_stopped_at("26.00") and screen.shows("14 landed · 0 lost · 4 aboard · 140 coins")
+  screen.press(" ")
+  screen.wait(20)
+  expect screen.shows("Look back: 27.00 s") and screen.shows("space stop")
+  screen.wait(160)
+  expect screen.is_stopped_at("34.80") and screen.shows("16 landed · 2 lost · 0 aboard · 160 coins")
+
+  screen.press("1")
+  expect screen.is_stopped_at("0.50")
+  screen.press(left)
+  expect screen.is_stopped_at("0.00") and screen.ignores("4")
+  screen.press("l")
+  expect screen.text() == shown and screen.app == before
+}
+
+test "l does nothing except at an evening" {
+  var screen = Screen.seed_20()
+  screen.finish(gannet_at(24s))
+  screen.press(each("r", "r\r", "r\rp", "\r"))
+  expect screen.ignores("l") and not screen.shows("look back")
+}
+
+test "the evening's keys do nothing in a look back, except for q" {
+  var screen = Screen.looking_back(gannet_at(24s))
+  for key in ["r", "n", "p"] { expect screen.ignores(key) }
+  screen.press("q")
+  expect screen.session.has_quit()
+}
+
+test "the replay is of the try just played, even when an earlier best stands" {
+  var screen = Screen.seed_20()
+  screen.finish(gannet_at(26s))
+  screen.press("r")
+  screen.finish(gannet_at(24s))
+  screen.press("l")
+  expect screen.is_stopped_at("24.00")
+}
+
+test "a window that's too small stops the replay" {
+  var screen = Screen.looking_back(gannet_at(24s))
+  screen.press(" ")
+  screen.wait(2)
+  screen.session.resize(each((75, 20), (76, 19)))
+  expect screen.shows("Make the window larger")
+  screen.press(" l\r")
+  screen.wait(5)
+  screen.session.resize((76, 20))
+  expect screen.is_stopped_at("24.10")
+}
+
+test "the replay draws each moment as it was, with no fog" {
+  var screen = Screen { app: App.new(20, each(1, 5)), session: ui.Session.new((76, 20)) }
+  var seen = List<(Day, Size?, pictures.Picture)>()
+  screen.press("\r")
+  while screen.app.phase is :playing {
+    now = screen.app.day.now
+    if now % 20 == 0 and now <= 800 {
+      live = pictures.read_back(screen.frame())
+      seen.push((screen.app.day, screen.app.chosen, live))
+    }
+
+    if now is 20 | 400 { screen.press(" ") }
+    screen.app.tick()
+  }
+
+  screen.press("l1" + left)
+  for (was, chosen, live) in seen {
+    var strip = Frame.new((76, 5)), water = Frame.new((76, 12))
+    spyglass.draw(edit strip, was.sea, was.now, :clear)
+    scene.draw(edit water, was, chosen, :clear)
+
+    shown = pictures.read_back(screen.frame())
+    expect shown.line(0).contains("Look back: {was.now / 20}.00 s")
+    expect shown.line(0).ends_with(board.tally_line(was.tally())) and shown.line(1) == live.line(1)
+    expect shown.cells[2..7] == pictures.read_back(strip).cells
+    expect shown.cells[7..7 + water.rows] == pictures.read_back(water).cells
+    screen.press(right)
   }
 }
