@@ -8,7 +8,7 @@ import ./market
 import ./season { Sight }
 import ./sea { bar_inside, bar_outside, dusk, ticks_per_second }
 
-const names = ["Tern", "Petrel", "Gannet", "Heron", "Pelican"]
+pub const names = ["Tern", "Petrel", "Gannet", "Heron", "Pelican"]
 
 // How long a spill or a landing stays in the status line.
 const news_ticks = 3 * ticks_per_second

@@ -1,11 +1,13 @@
 // A look back over a finished try: the moment that's shown, and the canoe that's being studied.
 import ./day { Day }
 import ./sea { dusk, ticks_per_second }
-import ./spells
+import ./spells { Spell }
 
 pub type Replay {
   pub readonly tried: Day,
   pub readonly chosen: Size,
+  // The chosen canoe's, which take too long to find for every frame.
+  pub readonly safe_spells: List<Spell>,
   pub readonly moment: Size,
   pub readonly is_running: Bool = false,
 }
@@ -27,7 +29,8 @@ pub fn Replay.new(take tried: Day) -> Replay {
 
 fn Replay.on_canoe(take tried: Day, chosen: Size) -> Replay {
   moment = tried.canoes[chosen].signaled_at else spells.turn_start(tried, chosen)
-  Replay { tried, chosen, moment }
+  safe_spells = spells.find(tried, chosen)
+  Replay { tried, chosen, safe_spells, moment }
 }
 
 pub fn Replay.apply(edit self, control: Control) {

@@ -4,6 +4,7 @@ import extra/tui { Style }
 import ./app { App }
 import ./board
 import ./day { Day }
+import ./debrief
 import ./replay { Replay }
 import ./report
 import ./scene
@@ -103,6 +104,7 @@ fn playing(edit app: App, is_behind: Bool) {
 fn look_back(app: App, replay: Replay) {
   heading = "Day {app.number} · Look back: {board.exact_seconds(replay.moment)} s"
   header_and_pictures(heading, replay.shown(), replay.next_canoe(), :clear)
+  debrief.show(replay)
   ui.key_help()
 }
 

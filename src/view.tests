@@ -546,6 +546,8 @@ test "l opens a replay that I can move, play and leave" {
   screen.press("l")
   expect screen.is_stopped_at("24.00") and screen.shows("8 landed · 0 lost · 10 aboard · 80 coins")
   expect screen.app.replay?.shown().canoes[2].stage == :waiting
+  expect screen.shows("Gannet: signaled at 24.00 s, lost 2, made 20 coins.")
+  expect screen.shows("1.65 s too early. It was safe from 25.65 to 33.90 s.")
 
   screen.press(right + right)
   expect screen.is_stopped_at("26.00") and screen.shows("14 landed · 0 lost · 4 aboard · 140 coins")
@@ -557,10 +559,39 @@ test "l opens a replay that I can move, play and leave" {
 
   screen.press("1")
   expect screen.is_stopped_at("0.50")
+  expect screen.shows("Tern: signaled at 0.50 s, lost 0, made 80 coins.")
+  expect screen.shows("Well timed.")
   screen.press(left)
   expect screen.is_stopped_at("0.00") and screen.ignores("4")
   screen.press("l")
   expect screen.text() == shown and screen.app == before
+}
+
+test "a late signal is told how late it was, or what it cost at the market" {
+  var late = Screen.looking_back(gannet_at(35s))
+  expect late.shows("Gannet: signaled at 35.00 s, lost 2, made 18 coins.")
+  expect late.shows("1.10 s too late. It was safe from 25.65 to 33.90 s.")
+
+  var dry = Screen.looking_back(gannet_at(50s))
+  expect dry.is_stopped_at("0.50") and dry.shows("Tern: signaled")
+  dry.press("3")
+  expect dry.shows("Gannet: signaled at 50.00 s, lost 0, made 32 coins.")
+  expect dry.shows("A signal at 25.65 s would have made 8 more coins.")
+}
+
+test "a canoe that was never signaled is shown from the start of its turn" {
+  var screen = Screen.looking_back([500ms, 12s])
+  screen.press("3")
+  expect screen.is_stopped_at("21.50") and screen.shows("Gannet: never signaled.")
+  expect screen.shows("\nIt was safe from 25.65 to 33.90 s.")
+}
+
+test "a turn can start after dusk" {
+  var screen = Screen.looking_back([149.5s])
+  expect screen.shows("9.05 s too late. It was safe from 134.20 to 140.45 s.")
+  screen.press("2")
+  expect screen.is_stopped_at("160.70") and screen.shows("Petrel: never signaled.")
+  expect screen.shows("No safe spell was left.")
 }
 
 test "l does nothing except at an evening" {
@@ -615,7 +646,7 @@ test "the replay draws each moment as it was, with no fog" {
 
   screen.press("l1" + left)
   for (was, chosen, live) in seen {
-    var strip = Frame.new((76, 5)), water = Frame.new((76, 12))
+    var strip = Frame.new((76, 5)), water = Frame.new((76, 10))
     spyglass.draw(edit strip, was.sea, was.now, :clear)
     scene.draw(edit water, was, chosen, :clear)
 
