@@ -6,13 +6,27 @@ import ./day
 import ./market
 import ./replay { Replay }
 import ./spells { Spell }
+import ./timeline
 
 const no_spell = "No safe spell was left."
 
 pub fn show(replay: Replay) {
   boat = replay.tried.canoes[replay.chosen]
-  ui.label(summary(boat, board.names[replay.chosen]))
-  ui.label(advice(boat, replay.safe_spells))
+  ui.row(height: :fixed(2), () => {
+    ui.column(width: :fill, () => {
+      ui.label(summary(boat, board.names[replay.chosen]))
+      ui.label(advice(boat, replay.safe_spells))
+    })
+
+    ui.canvas(
+      width: :fixed(timeline.legend_columns),
+      (edit frame) => timeline.draw_legend(edit frame),
+    )
+  })
+
+  ui.canvas(height: :fixed(timeline.rows), (edit frame) => {
+    timeline.draw(edit frame, replay.safe_spells, boat.signaled_at, replay.moment)
+  })
 }
 
 fn summary(boat: Canoe, name: Str) -> Text {

@@ -77,8 +77,8 @@ fn empty_sea_all_day(number: season.DayNumber) -> List<Day> {
   moments
 }
 
-// The scene's size in the smallest window, a usual one and a wide one.
-const sizes: List<(Int, Int)> = [(76, 8), (80, 11), (211, 30)]
+// The scene's size in the smallest window, in a look back and in play, a usual one and a wide one.
+const sizes: List<(Int, Int)> = [(76, 7), (76, 8), (80, 11), (211, 30)]
 
 test "the water that's drawn is the water that's there, all day" {
   size = each(sizes)

@@ -646,7 +646,7 @@ test "the replay draws each moment as it was, with no fog" {
 
   screen.press("l1" + left)
   for (was, chosen, live) in seen {
-    var strip = Frame.new((76, 5)), water = Frame.new((76, 10))
+    var strip = Frame.new((76, 5)), water = Frame.new((76, 7))
     spyglass.draw(edit strip, was.sea, was.now, :clear)
     scene.draw(edit water, was, chosen, :clear)
 
@@ -656,5 +656,34 @@ test "the replay draws each moment as it was, with no fog" {
     expect shown.cells[2..7] == pictures.read_back(strip).cells
     expect shown.cells[7..7 + water.rows] == pictures.read_back(water).cells
     screen.press(right)
+  }
+}
+
+test "the timeline is the chosen canoe's, and follows the moment shown" {
+  var screen = Screen.looking_back(gannet_at(24s))
+  screen.press(right + right)
+  text = screen.text()
+  expect text.lines()[14..19].map(line => copy line.trim_end()) == [
+    "Gannet: signaled at 24.00 s, lost 2, made 20 coins.       █ safe    ▒ partly",
+    "1.65 s too early. It was safe from 25.65 to 33.90 s.      ▼ signal  ▲ shown",
+    "              ▼  30 s         60 s         90 s         120 s",
+    "0 s ···········▒██▒·····▒███▒·····▒███▒·····▒██▒······███▒·····▒███▒·· 150 s",
+    "               ▲",
+  ]
+
+  screen.press("1")
+  expect screen.shows("\n    ▼  ") and screen.shows("\n0 s ▒███▒·····▒██▒·")
+}
+
+test "a look back fits whole in the smallest window, with the bar and the floats in view" {
+  var screen = Screen { app: App.new(20, each(1..=5)), session: ui.Session.new((76, 20)) }
+  screen.finish([100s, 120s, 149.5s])
+  screen.press("l")
+  for digit in 1..=screen.app.day.canoes.size {
+    screen.press("{digit}")
+    text = screen.text()
+    expect not text.contains("…") and text.contains("sandbar") and text.contains(" 150 s")
+    expect text.lines()[2..7].sum(line => line.count("▲")) == 3
+    expect text.contains("1 to {screen.app.day.canoes.size} canoe") and text.contains("q quit")
   }
 }
