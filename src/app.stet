@@ -18,6 +18,8 @@ pub type App {
   pub readonly chosen: Size? = 0,
   // The look back that's open, in place of the evening's dialog.
   pub readonly replay: Replay? = none,
+  // Whether the day on the screen was taken over from a look back, and so doesn't count.
+  pub readonly is_practice: Bool = false,
   earlier: List<Outcome> = [],
   // The best of today's finished tries, leaving out the one that's on the screen.
   previous_best: Tally? = none,
@@ -29,11 +31,11 @@ pub type App {
   // Only going on to the next day changes the season's earlier results.
   claim every method except [next_day] { @number == old @number and @earlier == old @earlier }
   // Only the clock and a signal touch a day that's under way.
-  claim every method except [tick, signal, retry, next_day] { @day == old @day }
+  claim every method except [tick, signal, retry, next_day, practice] { @day == old @day }
   // A try is finished only when its day is over, and today's result is the best such try.
   claim if @phase is :evening { @day.is_over() }
   claim every method except [next_day] {
-    has_just_finished = @phase is :evening and old @phase is not :evening
+    has_just_finished = @phase is :evening and old @phase is not :evening and not @is_practice
     @best()
       == if has_just_finished { better((old self).best(), @day.tally()) } else { (old self).best() }
   }
@@ -78,9 +80,11 @@ pub fn App.new(seed: Int, number: DayNumber) -> App {
 // The try that's on the screen, as far as it has been played.
 pub fn App.this_try(self) -> Outcome { Outcome { number: @number, tally: @day.tally(), par: @par } }
 
-// The earlier try that stays as today's result, unless this one has finished with more coins.
+// The earlier try that stays as today's result, unless this one counts, and has finished with more
+// coins.
 pub fn App.standing_best(self) -> Tally? {
   previous = try @previous_best
+  if @is_practice { return previous }
   if @phase is :evening and @day.tally().coins > previous.coins { none } else { previous }
 }
 
@@ -129,6 +133,22 @@ pub fn App.control_replay(edit self, control: Control) {
 }
 
 pub fn App.close_replay(edit self) { @replay = none }
+
+// Takes over from the moment that the look back shows. Today's result is set aside first.
+pub fn App.practice(edit self) {
+  require @replay is some(open) and open.can_take_over()
+
+  from = @replay else panic("no look back is open")
+  self = App {
+    ..self,
+    day: from.shown(),
+    phase: :playing,
+    chosen: from.next_canoe(),
+    replay: none,
+    is_practice: true,
+    previous_best: @best(),
+  }
+}
 
 // The same sea and the same catch come back, and the best finished try is kept.
 pub fn App.retry(edit self) {

@@ -232,3 +232,19 @@ test "after n, quitting prints just the day that was kept" {
   expect main() == 0
   expect printed_rows() == ["1 A gentle swell 16 2 0 160 180"]
 }
+
+test "the day's row is printed, however and wherever I leave a look back or a better practice" {
+  set_time_limit(120s)
+  run_as_written()
+  Env.arguments = ["--seed", "20"]
+  type_try(1s, [500ms, 12s, 24s])
+  Stdin.after(37s, "l")
+
+  // The practice takes over at 24 seconds, and signals Gannet at 26.
+  type_try(38s, [2s])
+  Stdin.after(52s, each("", "l3", "l3\r", "l3\rp"))
+  leave(each(Exit.all), 53s)
+  _ = main()
+  expect Stdout.out.contains("Practice made 180 coins.")
+  expect printed_rows() == ["1 A gentle swell 16 2 0 160 180"]
+}

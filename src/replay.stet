@@ -57,3 +57,6 @@ pub fn Replay.next_canoe(self) -> Size? {
   if canoes[@chosen].stage is :waiting { return @chosen }
   canoes.find_where(boat => boat.stage is :waiting)
 }
+
+// A practice needs a canoe that can still be signaled.
+pub fn Replay.can_take_over(self) -> Bool { @moment < dusk and @next_canoe() is not none }

@@ -23,8 +23,9 @@ fn praise(coins: Int, par: Int) -> Str {
   if coins * 4 >= par * 3 { "The crews will trust you again." } else { "The crews are muttering." }
 }
 
-pub fn best_stands(tried: Tally, best: Tally) -> Text {
-  "This try made {tried.coins} coins. Your best, {best.coins}, stands."
+pub fn best_stands(tried: Tally, best: Tally, is_practice: Bool) -> Text {
+  subject = if is_practice { "Practice" } else { "This try" }
+  "{subject} made {tried.coins} coins. Your best, {best.coins}, stands."
 }
 
 // A heading, a line for each day and, if there are several, their total.

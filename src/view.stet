@@ -79,7 +79,8 @@ fn header_and_pictures(heading: Str, today: Day, chosen: Size?, sight: Sight) {
 
 fn beach(app: App) {
   sight = season.plan(app.number).sight
-  header_and_pictures(title(app), app.day, app.chosen, sight)
+  heading = if app.is_practice { "{title(app)} · Practice" } else { title(app) }
+  header_and_pictures(heading, app.day, app.chosen, sight)
   board.fleet(app.day, app.chosen)
   ui.styled_text(board.status(app.day, app.chosen, sight), wraps: false)
   if app.phase is :playing { ui.key_help() } else { ui.label("") }
@@ -102,7 +103,8 @@ fn playing(edit app: App, is_behind: Bool) {
 }
 
 fn look_back(app: App, replay: Replay) {
-  heading = "Day {app.number} · Look back: {board.exact_seconds(replay.moment)} s"
+  subject = if app.is_practice { "Practice" } else { "Day {app.number}" }
+  heading = "{subject} · Look back: {board.exact_seconds(replay.moment)} s"
   header_and_pictures(heading, replay.shown(), replay.next_canoe(), :clear)
   debrief.show(replay)
   ui.key_help()
@@ -122,6 +124,7 @@ fn replay_keys(edit app: App, replay: Replay, is_behind: Bool) {
     if ui.is_pressed(:char(digit), help: help) { app.control_replay(:choose(index)) }
   }
 
+  if replay.can_take_over() and ui.is_pressed(:enter, help: "practice") { app.practice() }
   if ui.is_pressed(:char('l'), help: "back") { app.close_replay() }
   if ui.is_pressed(:char('q'), help: "quit") { ui.quit() }
 }
@@ -170,7 +173,10 @@ fn evening(edit app: App) {
   is_last = app.number == season.last_day
   dialog(if is_last { "The season is over" } else { "The end of day {app.number}" }, () => {
     ui.text(report.verdict(app.this_try()))
-    if app.standing_best() is some(best) { ui.text(report.best_stands(app.day.tally(), best)) }
+    if app.standing_best() is some(best) {
+      ui.text(report.best_stands(app.day.tally(), best, app.is_practice))
+    }
+
     ui.column(() => {
       for row, line in report.ledger(app.outcomes()) {
         ui.label(line, style: Style { dim: row == 0 })

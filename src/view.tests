@@ -313,7 +313,7 @@ fn Screen.seed_20() -> Screen {
   Screen { app: App.new(20, 1), session: ui.Session.new((76, 20)) }
 }
 
-// Plays from the briefing to the evening, pressing Space at each of these times.
+// Plays from the briefing or a look back to the evening, pressing Space at each of these times.
 fn Screen.finish(edit self, signals: [Duration]) {
   @press("\r")
   while @app.phase is :playing {
@@ -449,6 +449,11 @@ test "every dialog fits whole in the smallest window, all through a season" {
       "r try this day again",
       "l look back",
     ])
+
+    screen.press("l")
+    screen.finish([])
+    screen.expect_whole(["Night has fallen", "Practice made 0 coins.", ledger, "l look back"])
+    expect screen.shows("{title(screen.app)} · Practice") and not screen.shows("…")
     screen.press("\r")
   }
 
@@ -551,6 +556,7 @@ test "l opens a replay that I can move, play and leave" {
 
   screen.press(right + right)
   expect screen.is_stopped_at("26.00") and screen.shows("14 landed · 0 lost · 4 aboard · 140 coins")
+  expect screen.ignores("\r") and not screen.shows("enter")
   screen.press(" ")
   screen.wait(20)
   expect screen.shows("Look back: 27.00 s") and screen.shows("space stop")
@@ -592,6 +598,7 @@ test "a turn can start after dusk" {
   screen.press("2")
   expect screen.is_stopped_at("160.70") and screen.shows("Petrel: never signaled.")
   expect screen.shows("No safe spell was left.")
+  expect screen.ignores("\r") and not screen.shows("enter")
 }
 
 test "l does nothing except at an evening" {
@@ -686,4 +693,96 @@ test "a look back fits whole in the smallest window, with the bar and the floats
     expect text.lines()[2..7].sum(line => line.count("▲")) == 3
     expect text.contains("1 to {screen.app.day.canoes.size} canoe") and text.contains("q quit")
   }
+}
+
+test "a practice has its own verdict and look back, and the day's row stays" {
+  var screen = Screen.looking_back(gannet_at(24s))
+  expect screen.shows("enter practice") and not screen.shows("Practice")
+  screen.finish([26s])
+  expect screen.dialog().contains("Every basket is on the beach. You matched the old lookout!")
+  expect screen.dialog().contains("Practice made 180 coins. Your best, 160, stands.")
+  expect screen.dialog().contains("1 A gentle swell 16 2 0 160 180")
+  expect not screen.shows("This try made")
+
+  screen.press("l")
+  expect screen.is_stopped_at("0.50") and screen.shows("Tern: signaled at 0.50 s")
+  screen.press("3")
+  expect screen.shows("Gannet: signaled at 26.00 s, lost 0, made 40 coins.")
+  screen.finish([35s])
+  expect screen.dialog().contains("Practice made 158 coins. Your best, 160, stands.")
+}
+
+test "r begins a try that counts, from a practice's evening or its pause" {
+  var screen = Screen.looking_back(gannet_at(24s))
+  if each(true, false) { screen.finish([26s]) } else { screen.press("\rp") }
+  screen.press("r")
+  expect screen.dialog().contains("Your best so far is 160.") and screen.ignores("l")
+  screen.finish(gannet_at(26s))
+  expect screen.dialog().contains("1 A gentle swell 18 0 0 180 180")
+  expect not screen.shows("Practice") and not screen.shows("stands")
+
+  screen.press("l2\r")
+  expect screen.app.day.canoes.map(boat => boat.stage) == [:crossing(10), :waiting, :waiting]
+  expect ui.highlighted_text(screen.frame()).contains("2 Petrel")
+  screen.finish([])
+  expect screen.dialog().contains("Practice made 80 coins. Your best, 180, stands.")
+}
+
+test "a practice runs at once, and looks just like the day at that moment, but for its header" {
+  number: season.DayNumber = each(1, 5)
+  var live = Screen.new(number, seed: 20), practice = Screen.new(number, seed: 20)
+  practice.finish([1s])
+  practice.press("l1\r")
+  live.wait(20)
+  var calls = 0
+  for _ in 0..60 {
+    (expected, shown) = (live.text(), practice.text())
+    expect shown.lines()[0].contains("Practice") and shown.lines()[1..] == expected.lines()[1..]
+    if shown.contains("Now! Send") { calls += 1 }
+    live.wait(1)
+    practice.wait(1)
+  }
+
+  expect (calls > 0) == (number == 1)
+}
+
+test "the fog lifts for a look back, and is back for a practice" {
+  var screen = Screen { app: App.new(20, 5), session: ui.Session.new((76, 20)) }
+  screen.finish([1s])
+  screen.press("l")
+  expect screen.shows("12.05 s too early. It was safe from 13.05 to 17.30 s.")
+  expect not screen.shows("out: fog")
+  screen.press("\r")
+  expect screen.shows("out: fog")
+}
+
+test "a practice begins with the chosen canoe, or else the lowest-numbered one that's waiting" {
+  var screen = Screen.seed_20()
+  screen.press("\r2 ")
+  screen.finish([26s])
+  (keys, chosen) = each(("2", 1), ("2" + right, 0), ("3", 2), ("3" + right, 0))
+  screen.press("l{keys}\r")
+  expect screen.app.chosen == chosen
+}
+
+test "a practice can begin in the last moment of daylight, and not at dusk" {
+  var screen = Screen.looking_back([])
+  screen.press(right.repeat(149) + " ")
+  screen.wait(19)
+  expect screen.shows("Look back: 149.95 s") and screen.shows("enter practice")
+  screen.wait(1)
+  expect screen.is_stopped_at("150.00") and screen.ignores("\r") and not screen.shows("enter")
+}
+
+test "going on from a practice keeps the day's result, and the next day counts" {
+  var screen = Screen.looking_back(gannet_at(24s))
+  kept = screen.app.outcomes()
+  if each(true, false) {
+    screen.finish([26s])
+    screen.press("\r")
+  } else {
+    screen.press("\rpn")
+  }
+
+  expect screen.app.number == 2 and screen.app.outcomes() == kept and not screen.shows("Practice")
 }
