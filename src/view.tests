@@ -786,3 +786,56 @@ test "going on from a practice keeps the day's result, and the next day counts" 
 
   expect screen.app.number == 2 and screen.app.outcomes() == kept and not screen.shows("Practice")
 }
+
+// `wait` lets so many ticks go by, and `finish` plays on to the evening with no more signals.
+type Study = look | enter | space | pause | back(u8) | on(u8) | canoe(u8) | wait(u8) | finish
+
+test "whatever I study or practice, the replay is what happened and my results stay" (
+  number: season.DayNumber,
+  gap: u8,
+  steps: [Study; 40],
+) {
+  set_time_limit(120s)
+  var screen = Screen { app: App.new(20, number), session: ui.Session.new((76, 20)) }
+
+  // Every moment of what's on the screen, as it was before any signal given in it.
+  var moments: List<Day> = [screen.app.day]
+  screen.press("\r")
+  while screen.app.phase is :playing {
+    if screen.app.day.now % (200 + 4 * Int(gap)) == gap { screen.app.signal() }
+    screen.app.tick()
+    moments.push(screen.app.day)
+  }
+
+  results = screen.app.outcomes()
+  screen.press("l")
+  for step in steps {
+    shown = screen.app.replay?.moment
+    match step {
+      :look => screen.press("l")
+      :enter =>
+        screen.press(if shown is none and screen.app.phase is :evening { "l" } else { "\r" })
+      :space => screen.press(" ")
+      :pause => screen.press("p")
+      :back(times) => screen.press(left.repeat(times % 8))
+      :on(times) => screen.press(right.repeat(times % 8))
+      :canoe(digit) => screen.press("{digit % 5 + 1}")
+      :wait(_) | :finish => {
+        ticks: Int = if step is :wait(count) { count } else { 4000 }
+        for _ in 0..ticks {
+          screen.app.control_replay(:tick)
+          screen.app.tick()
+          if screen.app.day.now == moments.size { moments.push(screen.app.day) }
+        }
+      }
+    }
+
+    if shown is some(moment) and screen.app.phase is :playing {
+      expect screen.app.day == moments[moment]
+      moments.truncate(moment + 1)
+    }
+
+    if screen.app.replay is some(replay) { expect replay.shown() == moments[replay.moment] }
+    expect screen.app.outcomes() == results
+  }
+}

@@ -1,6 +1,6 @@
 // Types into the built program, PROGRAM, on a terminal of its own, and checks what it draws.
 //
-// It brings one canoe home in real time, and then quits.
+// It brings the first day's canoes home in real time, looks back, begins a practice and quits.
 import exec
 import net
 import settings
@@ -32,6 +32,14 @@ fn main() {
   terminal.add("\r ".bytes)
   wait_for(terminal, edit screen, "committed")
   wait_for(terminal, edit screen, "Tern lands")
+  terminal.add(" ".bytes)
+  wait_for(terminal, edit screen, "Petrel lands")
+  terminal.add(" ".bytes)
+  wait_for(terminal, edit screen, "l look back")
+  terminal.add("l3".bytes)
+  wait_for(terminal, edit screen, "Gannet: signaled at")
+  terminal.add("\r".bytes)
+  wait_for(terminal, edit screen, "· Practice")
   terminal.add("qq".bytes)
   wait_for(terminal, edit screen, "Beyond the Breakers, seed")
 
