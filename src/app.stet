@@ -39,6 +39,15 @@ pub type App {
     @best()
       == if has_just_finished { better((old self).best(), @day.tally()) } else { (old self).best() }
   }
+  // A look back is of the day that has just ended, and a practice is of one that has a result.
+  claim if @replay is some(open) { @phase is :evening and open.tried == @day }
+  claim if @is_practice { @previous_best is not none }
+  // Nothing that opens, happens in or leaves a look back or a practice changes any result.
+  claim every method {
+    if (old self).is_studying() or @is_studying() { @outcomes() == (old self).outcomes() }
+  }
+  // A practice only ends with a day that starts from its morning, and a try never becomes one.
+  claim every method except [retry, next_day, practice] { @is_practice == old @is_practice }
   // Nothing takes a finished day's row away, or lowers its coins.
   claim every method {
     every i in 0..(old self).finished_days() {
@@ -63,6 +72,8 @@ spec fn better(earlier: Tally?, later: Tally) -> Tally? {
 spec fn App.finished_days(self) -> Int {
   @earlier.size + if @phase is :evening or @previous_best is not none { 1 } else { 0 }
 }
+
+spec fn App.is_studying(self) -> Bool { @replay is not none or @is_practice }
 
 spec fn baskets(today: Day) -> Int { today.canoes.sum(boat => boat.load) }
 
@@ -138,6 +149,13 @@ pub fn App.close_replay(edit self) { @replay = none }
 pub fn App.practice(edit self) {
   require @replay is some(open) and open.can_take_over()
 
+  claim @is_practice and @phase is :playing
+  claim old @replay is some(open) and @day == (old @day).as_at(open.moment)
+  claim @chosen is some(index)
+    and index < @day.canoes.size
+    and @day.canoes[index].stage is :waiting
+    and not @day.is_over()
+
   from = @replay else panic("no look back is open")
   self = App {
     ..self,
@@ -152,7 +170,7 @@ pub fn App.practice(edit self) {
 
 // The same sea and the same catch come back, and the best finished try is kept.
 pub fn App.retry(edit self) {
-  claim @day == season.deal(@seed, @number).day and @phase is :briefing
+  claim @day == season.deal(@seed, @number).day and @phase is :briefing and not @is_practice
 
   self = App { ..App.new(@seed, @number), earlier: copy @earlier, previous_best: @best() }
 }
@@ -166,7 +184,7 @@ pub fn App.next_day(edit self) {
   require @can_go_on()
 
   claim @number == old @number + 1 and @day == season.deal(@seed, @number).day
-  claim @phase is :briefing and @best() is none
+  claim @phase is :briefing and @best() is none and not @is_practice
   claim (old self).best() is some(tally)
     and @earlier == old @earlier + [Outcome { number: old @number, tally, par: old @par }]
 

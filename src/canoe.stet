@@ -1,5 +1,5 @@
 // One canoe and its catch, from its wait outside the bar to the beach.
-import ./sea { Sea, bar_inside, bar_outside }
+import ./sea { Sea, bar_inside, bar_outside, dusk }
 
 // Every crossing starts this far from the beach.
 pub const waiting_distance = 60
@@ -30,6 +30,8 @@ pub type Canoe {
   // The catch is landed all at once, on the beach.
   claim if @stage is :home(_) { @aboard == 0 } else { @landed == 0 }
   claim if @stage is :waiting { @lost == 0 }
+  claim (@stage is :waiting) == (@signaled_at is none)
+  claim if @stage is :crossing(since) { @signaled_at == since }
 
 pub fn Canoe.new(load: Load) -> Canoe {
   claim result.load == load and result.stage is :waiting
@@ -165,13 +167,65 @@ pub fn Canoe.advance(edit self, waters: Sea, now: Int) {
   if @distance(now) == 0 { (@stage, @landed, @aboard) = (:home(now), @aboard, 0) }
 }
 
+// The canoe that a signal at `since` has led to by `now`.
+pub spec fn course(waters: Sea, load: Load, since: Size, now: Size) -> Canoe {
+  claim result.load == load and result.signaled_at == since
+  claim if now - since < ticks_to(load, 0) { result.stage == :crossing(since) }
+
+  if now <= since {
+    return Canoe { load, aboard: load, stage: :crossing(since), signaled_at: since }
+  }
+
+  var boat = course(waters, load, since, now - 1)
+  boat.advance(waters, now)
+  boat
+}
+
+// Whether it's light at `since`, and a canoe signaled then has lost nothing as it leaves the bar.
+pub spec fn is_dry(waters: Sea, load: Load, since: Size) -> Bool {
+  since < dusk and course(waters, load, since, since + ticks_to(load, bar_inside - 1) - 1).lost == 0
+}
+
+pub proof fn losses_only_grow(waters: Sea, load: Load, since: Size, earlier: Size, later: Size) {
+  require earlier <= later
+
+  claim course(waters, load, since, earlier).lost <= course(waters, load, since, later).lost
+
+  if earlier < later { losses_only_grow(waters, load, since, earlier, later - 1) }
+}
+
+pub proof fn dry_canoes_stay_dry(waters: Sea, load: Load, since: Size, now: Size) {
+  require is_dry(waters, load, since)
+
+  claim course(waters, load, since, now).lost == 0
+
+  last_on_bar = since + ticks_to(load, bar_inside - 1) - 1
+  if now <= last_on_bar {
+    losses_only_grow(waters, load, since, now, last_on_bar)
+  } else {
+    dry_canoes_stay_dry(waters, load, since, now - 1)
+  }
+}
+
+// What the canoe's signal and the sea make of it at a moment, before any signal given in it.
+pub spec fn Canoe.history(self, waters: Sea, moment: Size) -> Canoe {
+  if @signaled_at is some(since) and since < moment { return course(waters, @load, since, moment) }
+  Canoe.new(@load)
+}
+
 // The canoe as it was at an earlier moment, before any signal given in that moment. Only its signal
 // has to be remembered, since the sea decides the rest.
 pub fn Canoe.as_at(self, waters: Sea, moment: Size) -> Canoe {
+  claim result == @history(waters, moment)
+
   var boat = Canoe.new(@load)
   if @signaled_at is some(since) and since < moment {
     boat.start(since)
-    for now in since..moment { boat.advance(waters, now + 1) }
+    for now in since..moment {
+      invariant boat == course(waters, @load, since, now)
+
+      boat.advance(waters, now + 1)
+    }
   }
 
   boat

@@ -10,6 +10,22 @@ pub type Day { pub readonly sea: Sea, pub readonly canoes: List<Canoe>, pub read
       not (is_outside(@canoes[i], @now) and is_outside(@canoes[j], @now))
     }
   }
+  // That has been so all day.
+  claim every i in 0..@canoes.size {
+    every j in 0..@canoes.size { i == j or took_turns(@canoes[i], @canoes[j]) }
+  }
+  // Each canoe is just what its signal and the sea have made of it.
+  claim every boat in @canoes {
+    if boat.signaled_at is some(since) {
+      since <= @now and since < dusk and boat == canoe.course(@sea, boat.load, since, @now)
+    } else {
+      boat == Canoe.new(boat.load)
+    }
+  }
+  // No action changes how an earlier moment is shown.
+  claim every method {
+    every moment in 0..=old @now { @as_at(moment) == (old self).as_at(moment) }
+  }
   // These also bind any action that's added later. None changes the sea or the catch, or stops,
   // hurries or turns back a canoe.
   claim every method { @sea == old @sea and @canoes.size == old @canoes.size }
@@ -22,6 +38,13 @@ pub type Day { pub readonly sea: Sea, pub readonly canoes: List<Canoe>, pub read
 // Whether a canoe has been signaled, and hasn't yet had the time that it needs to clear the bar.
 spec fn is_outside(boat: Canoe, now: Int) -> Bool {
   boat.stage is :crossing(since) and now - since < canoe.ticks_to(boat.load, bar_inside - 1)
+}
+
+// Whether one of two canoes had cleared the bar before the other was signaled, if both were.
+spec fn took_turns(one: Canoe, other: Canoe) -> Bool {
+  (some(first), some(second)) = (one.signaled_at, other.signaled_at) else return true
+  first + canoe.ticks_to(one.load, bar_inside - 1) <= second
+    or second + canoe.ticks_to(other.load, bar_inside - 1) <= first
 }
 
 spec fn keeps_course(before: Canoe, after: Canoe, now: Int) -> Bool {
@@ -45,6 +68,7 @@ pub spec fn Day.is_morning(self) -> Bool {
 pub fn Day.new(take waters: Sea, loads: [Load]) -> Day {
   claim result.sea == old waters and result.is_morning() and result.canoes.size == loads.size
   claim every i in 0..loads.size { result.canoes[i].load == loads[i] }
+  claim result.as_at(0) == result
 
   Day { sea: waters, canoes: loads.map(load => Canoe.new(load)) }
 }
@@ -90,6 +114,9 @@ pub fn Day.tick(edit self) {
   claim @sea == old @sea and @now == old @now + 1 and @canoes.size == old @canoes.size
   claim every i in 0..@canoes.size { @canoes[i].load == old @canoes[i].load }
 
+  // Looking back at this moment will show it exactly as it is.
+  claim @as_at(@now) == self
+
   // No basket is lost except from a canoe that's crossing the bar, in a wave that's breaking on it.
   claim every i in 0..@canoes.size {
     if @canoes[i].lost != old @canoes[i].lost {
@@ -120,7 +147,17 @@ pub fn Day.tick(edit self) {
 pub fn Day.as_at(self, moment: Size) -> Day {
   require moment <= @now
 
+  claim result.sea == @sea and result.now == moment and result.canoes.size == @canoes.size
+  claim every i in 0..@canoes.size { result.canoes[i] == @canoes[i].history(@sea, moment) }
+
   Day { sea: @sea, canoes: @canoes.map(boat => boat.as_at(@sea, moment)), now: moment }
+}
+
+// A day that's taken over from a moment has the same past.
+pub proof fn going_back_keeps_the_past(today: Day, earlier: Size, later: Size) {
+  require earlier <= later <= today.now
+
+  claim today.as_at(later).as_at(earlier) == today.as_at(earlier)
 }
 
 // A canoe that was signaled before dusk still finishes its crossing.

@@ -9,10 +9,23 @@ const reaction_ticks = 15
 
 // Whether a canoe that's signaled at `start` would lose nothing.
 pub fn crosses_dry(waters: Sea, load: Load, start: Size) -> Bool {
+  require start < dusk
+
+  claim result == canoe.is_dry(waters, load, start)
+
   var boat = Canoe.new(load)
   boat.start(start)
   for ticks in 1..canoe.ticks_to(load, bar_inside - 1) {
+    invariant boat == canoe.course(waters, load, start, start + ticks - 1) and boat.lost == 0
+
     boat.advance(waters, start + ticks)
+    proof canoe.losses_only_grow(
+      waters,
+      load,
+      start,
+      start + ticks,
+      start + canoe.ticks_to(load, bar_inside - 1) - 1,
+    )
     if boat.lost > 0 { return false }
   }
 

@@ -11,11 +11,19 @@ pub type Replay {
   pub readonly moment: Size,
   pub readonly is_running: Bool = false,
 }
+  claim @tried.is_over()
+  claim every method { @tried == old @tried }
+  // The spells are never another canoe's.
+  claim @chosen < @tried.canoes.size and @safe_spells == spells.find(@tried, @chosen)
+  // It stays within the try, and stops at its end.
+  claim @moment <= @tried.now and not (@is_running and @moment == @tried.now)
 
 pub type Control = choose(Size) | skip(seconds: Int) | play_or_stop | stop | tick
 
 // It opens on the first canoe to lose a basket, or else on the first of the fleet.
 pub fn Replay.new(take tried: Day) -> Replay {
+  require tried.is_over()
+
   // The gap takes one canoe at a time, so the earlier signal has the earlier spill. A tie, between
   // canoes that lost nothing, goes to the first.
   first = tried.canoes.find_min_by(boat => if boat.lost > 0 and boat.signaled_at is some(since) {
@@ -28,6 +36,8 @@ pub fn Replay.new(take tried: Day) -> Replay {
 }
 
 fn Replay.on_canoe(take tried: Day, chosen: Size) -> Replay {
+  require tried.is_over()
+
   moment = tried.canoes[chosen].signaled_at else spells.turn_start(tried, chosen)
   safe_spells = spells.find(tried, chosen)
   Replay { tried, chosen, safe_spells, moment }

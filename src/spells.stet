@@ -17,9 +17,28 @@ fn cleared_ahead(other: Canoe, boat: Canoe) -> Size {
   since + canoe.ticks_to(other.load, bar_inside - 1)
 }
 
+spec fn went_before(other: Canoe, boat: Canoe) -> Bool {
+  other.signaled_at is some(since) and (not (boat.signaled_at is some(own) and own <= since))
+}
+
+spec fn cleared_at(boat: Canoe) -> Int {
+  (boat.signaled_at else 0) + canoe.ticks_to(boat.load, bar_inside - 1)
+}
+
 // A canoe that was never signaled comes after all those that were.
 pub fn turn_start(tried: Day, index: Size) -> Size {
   require index < tried.canoes.size
+
+  // It's the first moment at which every canoe that went before this one has cleared the gap.
+  claim every other in tried.canoes {
+    if went_before(other, tried.canoes[index]) { cleared_at(other) <= result }
+  }
+
+  claim result == 0 or any other in tried.canoes {
+    went_before(other, tried.canoes[index]) and cleared_at(other) == result
+  }
+
+  claim if tried.is_over() { result <= tried.now }
 
   var start: Size = 0
   for other in tried.canoes {
@@ -29,20 +48,96 @@ pub fn turn_start(tried: Day, index: Size) -> Size {
   start
 }
 
+// Whether a moment is in the canoe's turn and before dusk, and a signal then would cost it nothing.
+spec fn is_safe(tried: Day, index: Size, turn: Size, moment: Int) -> Bool {
+  turn <= moment < dusk
+    and index < tried.canoes.size
+    and canoe.is_dry(tried.sea, tried.canoes[index].load, moment)
+}
+
 // A canoe's safe spells, from the start of its turn until dusk, in order.
 pub fn find(tried: Day, index: Size) -> List<Spell> {
   require index < tried.canoes.size
 
+  spec turn = turn_start(tried, index)
+
+  // Each is a whole run of 16 or more safe moments.
+  claim every spell in result {
+    spell.last - spell.first + 1 >= 16
+      and not is_safe(tried, index, turn, spell.first - 1)
+      and not is_safe(tried, index, turn, spell.last + 1)
+      and every moment in spell.first..=spell.last { is_safe(tried, index, turn, moment) }
+  }
+
+  // They're in order, and no such run is left out.
+  claim every i in 1..result.size { result[i - 1].last < result[i].first }
+  claim every from in 0..dusk {
+    if every moment in from..from + 16 { is_safe(tried, index, turn, moment) } {
+      any spell in result { spell.first <= from <= spell.last }
+    }
+  }
+
   load = tried.canoes[index].load
   var found = List<Spell>(), first = turn_start(tried, index)
   while first < dusk {
+    invariant turn <= first and not is_safe(tried, index, turn, first - 1)
+    invariant every spell in found { spell.last < first }
+    invariant every from in 0..first {
+      if every moment in from..from + 16 { is_safe(tried, index, turn, moment) } {
+        any spell in found { spell.first <= from <= spell.last }
+      }
+    }
+
     var end = first
-    while end < dusk and lookout.crosses_dry(tried.sea, load, end) { end += 1 }
+    while end < dusk and lookout.crosses_dry(tried.sea, load, end) {
+      invariant first <= end <= dusk
+        and every moment in first..end { is_safe(tried, index, turn, moment) }
+
+      end += 1
+    }
+
     if end - first >= least_moments { found.push(Spell { first, last: end - 1 }) }
     first = end + 1
   }
 
   found
+}
+
+// Whether two days have the same sea and the same catch.
+spec fn is_same_deal(tried: Day, again: Day) -> Bool {
+  again.sea == tried.sea
+    and again.canoes.size == tried.canoes.size
+    and every i in 0..tried.canoes.size { again.canoes[i].load == tried.canoes[i].load }
+}
+
+// `again` is the day played once more, with just the signals that went before this canoe's.
+pub proof fn a_signal_in_a_spell_is_taken(tried: Day, index: Size, spell: Spell, again: Day) {
+  require index < tried.canoes.size and is_same_deal(tried, again)
+  require every i in 0..tried.canoes.size {
+    boat = tried.canoes[i]
+    again.canoes[i].signaled_at
+      == if went_before(boat, tried.canoes[index]) { boat.signaled_at } else { none }
+  }
+
+  claim if find(tried, index).has(spell) and spell.first <= again.now <= spell.last {
+    again.refusal(index) is none
+  }
+}
+
+// `again` is the day played once more, for however long and with any other signals.
+pub proof fn a_signal_in_a_spell_loses_nothing(tried: Day, index: Size, spell: Spell, again: Day) {
+  require index < tried.canoes.size and is_same_deal(tried, again)
+
+  boat = again.canoes[index]
+  claim if find(tried, index).has(spell)
+      and boat.signaled_at is some(since)
+      and spell.first <= since <= spell.last {
+    boat.lost == 0
+  }
+
+  if boat.signaled_at is some(since) and canoe.is_dry(again.sea, boat.load, since) {
+    canoe.dry_canoes_stay_dry(again.sea, boat.load, since, again.now)
+  }
 }
 
 // How many ticks a moment is from the spell's nearer end, or 0 if it's inside.
