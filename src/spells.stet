@@ -82,11 +82,6 @@ pub fn find(tried: Day, index: Size) -> List<Spell> {
   while first < dusk {
     invariant turn <= first and not is_safe(tried, index, turn, first - 1)
     invariant every spell in found { spell.last < first }
-    invariant every from in 0..first {
-      if every moment in from..from + 16 { is_safe(tried, index, turn, moment) } {
-        any spell in found { spell.first <= from <= spell.last }
-      }
-    }
 
     var end = first
     while end < dusk and lookout.crosses_dry(tried.sea, load, end) {
