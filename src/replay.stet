@@ -59,7 +59,12 @@ pub fn Replay.apply(edit self, control: Control) {
   }
 }
 
-pub fn Replay.shown(self) -> Day { @tried.as_at(@moment) }
+pub fn Replay.shown(self) -> Day {
+  // Day's own claims say that this is the day as it was then.
+  claim result == @tried.as_at(@moment)
+
+  @tried.as_at(@moment)
+}
 
 // The canoe at the head of the queue: the chosen one if it's waiting, and else the first that is.
 pub fn Replay.next_canoe(self) -> Size? {
