@@ -1,7 +1,7 @@
 # Notes
 
 ## Open questions
-None.
+- What should e do while a canoe is crossing? The ticket ends the day at the moment of the pause, with every other basket still aboard. That would stop a signaled canoe and spare it the breakers ahead, which rule 4 forbids, and the ticket doesn't name that rule. So for now the evening still comes at once, but as of the moment when the last crossing canoe lands, with the spills and coins that waiting would have brought.
 
 ## Rules that must always hold
 1. Every basket is counted once, as landed, lost or still aboard.
@@ -16,6 +16,8 @@ None.
 10. A finished day's row is a try that I really played, with every basket counted once.
 11. Looking back never lies. The replay is what happened, and after the same earlier signals, a signal anywhere in a safe spell is taken and loses nothing.
 12. Neither looking back nor practice ever changes my results, however I leave them.
+13. Ending a day early never costs me a coin that I've already made.
+14. A day ends before dusk with a canoe still waiting only if I've asked for that.
 
 ## Other rules
 - The gap in the bar takes one canoe at a time.
@@ -37,6 +39,13 @@ None.
 - At the briefing or the pause of a day that has a finished try, n goes on to the next day's briefing with the kept result, and is listed as "next day". Anywhere else, and on day 5, it does nothing and isn't listed.
 - Every dialog fits whole in 76 columns and 20 rows.
 - The game pauses if the window gets too small. On a slow or stalled terminal it waits for each frame to be taken, and never skips ahead. A replay waits in the same way.
+
+### Ending a day early
+- At the pause, e ("end the day", listed after r) brings the evening at once, without asking. Anywhere else it does nothing.
+- The day ends at the moment of the pause, or if any canoes are crossing, when the last of them lands. Baskets that are landed or lost stay so, and those in a waiting canoe count as still aboard.
+- It's a finished try like any other. e ends a practice in the same way, and that still doesn't count.
+- Its verdict has "You left 4 baskets at sea." in place of "Night has fallen with 4 baskets still at sea.", even if it's dark by then. With none left at sea, the verdict is the usual one. Either way, the status line says only "The day is over."
+- Its look back ends where the try did, but the safe spells and the timeline run until dusk. A practice can take over from any moment of daylight that has a canoe waiting, even the last, and isn't cut short.
 
 ### Looking back
 - At any evening, l ("look back") opens a replay of the try just played, even when an earlier best stands. There, l returns to that evening, and q quits. Elsewhere l does nothing.
