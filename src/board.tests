@@ -108,3 +108,11 @@ test "a spill is shown over a landing, whichever canoe is first" {
     (453, "A breaker catches {names[1 - first]}! 2 baskets overboard."),
   ]
 }
+
+test "once I've ended the day, the status line has no news, call or prompt" {
+  var today = Day.new(calm, [4, 6])
+  today.signal(0)
+  today.end_early()
+  chosen: Size? = each(1, none)
+  expect status(today, chosen, each(:coached, :clear)) == [Run { text: "The day is over." }]
+}

@@ -3,7 +3,13 @@ import ./canoe { Canoe, Load }
 import ./market
 import ./sea { Sea, bar_inside, dusk }
 
-pub type Day { pub readonly sea: Sea, pub readonly canoes: List<Canoe>, pub readonly now: Size = 0 }
+pub type Day {
+  pub readonly sea: Sea,
+  pub readonly canoes: List<Canoe>,
+  pub readonly now: Size = 0,
+  // Whether the player has ended it. No moment that's looked back on has this set.
+  pub readonly is_ended_early: Bool = false,
+}
   // The gap takes one canoe at a time.
   claim every i in 0..@canoes.size {
     every j in 0..i {
@@ -58,7 +64,7 @@ spec fn keeps_course(before: Canoe, after: Canoe, now: Int) -> Bool {
 
 pub data Tally { landed: Int = 0, lost: Int = 0, aboard: Int = 0, coins: Int = 0 }
 
-pub type Refusal = already_signaled | too_dark | gap_in_use
+pub type Refusal = already_signaled | ended_early | too_dark | gap_in_use
 
 // Whether nothing has happened yet.
 pub spec fn Day.is_morning(self) -> Bool {
@@ -83,6 +89,7 @@ pub fn Day.refusal(self, index: Size) -> Refusal? {
   require index < @canoes.size
 
   if @canoes[index].stage is not :waiting { return :already_signaled }
+  if @is_ended_early { return :ended_early }
   if @now >= dusk { return :too_dark }
   if @canoes.any(boat => @is_in_gap(boat)) { :gap_in_use } else { none }
 }
@@ -143,6 +150,13 @@ pub fn Day.tick(edit self) {
   for edit boat in @canoes { boat.advance(@sea, @now) }
 }
 
+// Leaves the waiting canoes at sea. Nothing stops a crew that has been signaled, so as at dusk, the
+// day runs on until it's home.
+pub fn Day.end_early(edit self) {
+  while @canoes.any(boat => boat.stage is :crossing(_)) { @tick() }
+  @is_ended_early = true
+}
+
 // The day as it was at one of its moments, before any signal given in that moment.
 pub fn Day.as_at(self, moment: Size) -> Day {
   require moment <= @now
@@ -162,7 +176,8 @@ pub proof fn going_back_keeps_the_past(today: Day, earlier: Size, later: Size) {
 
 // A canoe that was signaled before dusk still finishes its crossing.
 pub fn Day.is_over(self) -> Bool {
-  @canoes.all(boat => boat.stage is :home(_) or (boat.stage is :waiting and @now >= dusk))
+  @is_ended_early
+    or @canoes.all(boat => boat.stage is :home(_) or (boat.stage is :waiting and @now >= dusk))
 }
 
 // A catch is sold as soon as it's on the beach.

@@ -103,3 +103,43 @@ test "every moment of a day comes back as it was" (loads: [Load; 3], steps: [(u8
 
   for moment, was in moments { expect today.as_at(moment) == was }
 }
+
+test "a day that's ended early stops where it is, and takes no more signals" {
+  var today = Day.new(calm, [4, 10])
+  today.signal(0)
+  today.wait(300)
+  before = copy today
+  today.end_early()
+  expect today.is_over() and today.now == 300
+  expect today.tally() == Tally { landed: 4, aboard: 10, coins: 40 }
+  expect today.signal(1) fails :ended_early
+  expect today.as_at(300) == before and not before.is_over()
+}
+
+test "ending the day lets every crossing finish on time" {
+  var today = Day.new(calm, [12, 3, 5])
+  today.signal(0)
+  today.wait(293)
+  today.signal(1)
+  today.end_early()
+  expect today.canoes.map(boat => boat.stage) == [:home(408), :home(485), :waiting]
+  expect today.now == 485 and today.tally() == Tally { landed: 15, aboard: 5, coins: 150 }
+}
+
+test "ending the day comes to the same as giving no more signals" (
+  loads: [Load; 3],
+  steps: [(Slot, u8); 4],
+  is_near_dusk: Bool,
+) {
+  var today = Day.new(rough, loads)
+  if is_near_dusk { today.wait(dusk - 300) }
+  for (index, ticks) in steps {
+    today.signal(index) catch _ {}
+    today.wait(ticks)
+
+    var ended = copy today, waited = copy today
+    ended.end_early()
+    while not waited.is_over() { waited.tick() }
+    expect ended.canoes == waited.canoes and ended.tally().coins >= today.tally().coins
+  }
+}
