@@ -135,6 +135,12 @@ pub fn App.pause(edit self) {
   @control_replay(:stop)
 }
 
+pub fn App.end_day(edit self) {
+  if @phase is not :paused { return }
+  @day.end_early()
+  @phase = :evening
+}
+
 pub fn App.look_back(edit self) {
   if @phase is :evening { @replay = Replay.new(@day) }
 }

@@ -223,6 +223,16 @@ test "a try that's given up doesn't replace a finished one, even if it has earne
   expect printed_rows() == ["1 A gentle swell {row}"]
 }
 
+test "a day that I've ended early is printed" {
+  run_as_written()
+  Env.arguments = ["--seed", "20"]
+  type_try(1s, [500ms, 12s])
+  Stdin.after(31010ms, "pe")
+  Stdin.after(32s, each("q", "rq"))
+  expect main() == 0 and Stdout.out.contains("You left 4 baskets at sea.")
+  expect printed_rows() == ["1 A gentle swell 14 0 4 140 180"]
+}
+
 test "after n, quitting prints just the day that was kept" {
   set_time_limit(120s)
   run_as_written()

@@ -3,10 +3,15 @@ import ./app { Outcome }
 import ./day { Tally }
 import ./season
 
-pub fn verdict(outcome: Outcome) -> Text {
+pub fn verdict(outcome: Outcome, is_ended_early: Bool = false) -> Text {
   tally = outcome.tally
   haul = if tally.aboard > 0 {
-    "Night has fallen with {tally.aboard.with_noun("basket", "baskets")} still at sea."
+    left = tally.aboard.with_noun("basket", "baskets")
+    if is_ended_early {
+      "You left {left} at sea."
+    } else {
+      "Night has fallen with {left} still at sea."
+    }
   } else if tally.lost > 0 {
     "The breakers took {tally.lost.with_noun("basket", "baskets")}."
   } else {

@@ -24,6 +24,17 @@ expect verdict(Outcome { ..first, tally: Tally { landed: 18, lost: 1, coins: 180
 expect verdict(Outcome { ..first, tally: Tally { landed: 18, aboard: 1, coins: 180 } })
   == "Night has fallen with 1 basket still at sea. The old lookout nods."
 
+test "a day that I've ended early says what I left, if I left anything" {
+  (tally, words) = each(
+    (Tally { landed: 17, lost: 1, aboard: 1, coins: 170 }, "You left 1 basket at sea."),
+    (Tally { landed: 17, lost: 2, coins: 170 }, "The breakers took 2 baskets."),
+    (Tally { landed: 19, coins: 170 }, "Every basket is on the beach."),
+  )
+
+  expect verdict(Outcome { ..first, tally }, is_ended_early: true)
+    == "{words} The old lookout nods."
+}
+
 test praise {
   201, 200 => "You beat the old lookout!"
   200, 200 => "You matched the old lookout!"

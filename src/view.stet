@@ -165,6 +165,7 @@ fn paused(edit app: App) {
   dialog("Paused", () => {
     if ui.is_pressed(:char('p'), help: "go on") or ui.is_pressed(:enter) { app.play() }
     if ui.is_pressed(:char('r'), help: "start the day again") { app.retry() }
+    if ui.is_pressed(:char('e'), help: "end the day") { app.end_day() }
     offer_next_day(edit app)
   })
 }
@@ -172,7 +173,7 @@ fn paused(edit app: App) {
 fn evening(edit app: App) {
   is_last = app.number == season.last_day
   dialog(if is_last { "The season is over" } else { "The end of day {app.number}" }, () => {
-    ui.text(report.verdict(app.this_try()))
+    ui.text(report.verdict(app.this_try(), app.day.is_ended_early))
     if app.standing_best() is some(best) {
       ui.text(report.best_stands(app.day.tally(), best, app.is_practice))
     }

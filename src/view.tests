@@ -436,7 +436,7 @@ test "every dialog fits whole in the smallest window, all through a season" {
     screen.press("r")
     screen.expect_whole([season.plan(number).advice, "Your best so far", "enter begin", next])
     screen.press("\rp")
-    screen.expect_whole(["p go on", "r start the day again", next])
+    screen.expect_whole(["p go on", "r start the day again", "e end the day", next])
 
     // The longest evening has a verdict of two lines, and a best that stands.
     screen.finish([])
@@ -838,4 +838,145 @@ test "whatever I study or practice, the replay is what happened and my results s
     if screen.app.replay is some(replay) { expect replay.shown() == moments[replay.moment] }
     expect screen.app.outcomes() == results
   }
+}
+
+// Plays from the briefing or a look back, pressing Space at each of these times, and then pauses.
+fn Screen.pause_at(edit self, time: Duration, signals: [Duration]) {
+  @press("\r")
+  while @app.phase is :playing {
+    if signals.has(tick * @app.day.now) { @press(" ") }
+    if tick * @app.day.now == time { @press("p") }
+    @app.tick()
+  }
+}
+
+// The evening of day 1 of seed 20, ended at 30 seconds with Tern and Petrel home.
+fn Screen.without_gannet() -> Screen {
+  var screen = Screen.seed_20()
+  screen.pause_at(30s, [500ms, 12s])
+  screen.press("e")
+  screen
+}
+
+fn Screen.status_line(edit self) -> Text {
+  text = @text()
+  copy text.lines()[18].trim_end()
+}
+
+test "e at the pause brings the evening at once" {
+  var screen = Screen.without_gannet()
+  screen.wait(3)
+  screen.expect_whole([
+    "You left 4 baskets at sea. The crews will trust you again.",
+    "1 A gentle swell 14 0 4 140 180",
+    "enter next day",
+    "r try this day again",
+    "l look back",
+  ])
+
+  expect screen.shows("Dusk in 120s") and screen.status_line() == "The day is over."
+}
+
+test "the look back ends where the try did, and a practice can take over from there" {
+  var screen = Screen.without_gannet()
+  screen.press("l3")
+  expect screen.is_stopped_at("21.50") and screen.shows("Gannet: never signaled.")
+  expect screen.shows("It was safe from 25.65 to 33.90 s.")
+  expect screen.shows(
+    "0 s ···········▒██▒·····▒███▒·····▒███▒·····▒██▒······███▒·····▒███▒·· 150 s"
+  )
+  screen.press(right.repeat(9))
+  expect screen.is_stopped_at("30.00") and screen.ignores(right)
+  screen.finish([31s])
+  expect screen.dialog().contains("Every basket is on the beach. The old lookout nods.")
+  expect screen.dialog().contains("Practice made 176 coins. Your best, 140, stands.")
+}
+
+test "a practice isn't cut short by my having ended the try" {
+  var screen = Screen.without_gannet()
+  screen.press("l3")
+  screen.finish([])
+  expect screen.app.day.now == sea.dusk and not screen.shows("The day is over.")
+  expect screen.dialog().contains("Night has fallen with 4 baskets still at sea.")
+}
+
+test "e ends a practice too, and it still doesn't count" {
+  (signals, verdict, made): (List<Duration>, Str, Int) =
+    each(([], "You left 4 baskets at sea.", 140), ([31s], "Every basket is on the beach.", 176))
+
+  var screen = Screen.without_gannet()
+  screen.press("l3")
+  screen.pause_at(40s, signals)
+  screen.press("e")
+  expect screen.dialog().contains(verdict) and screen.status_line() == "The day is over."
+  expect screen.dialog().contains("Practice made {made} coins. Your best, 140, stands.")
+  expect screen.dialog().contains("1 A gentle swell 14 0 4 140 180")
+}
+
+test "a better try stands when I end a later one early" {
+  var screen = Screen.seed_20()
+  screen.finish(gannet_at(26s))
+  screen.press("r")
+  screen.pause_at(20s, [500ms])
+  screen.expect_whole(["p go on r start the day again e end the day n next day q quit"])
+  screen.press("e")
+  expect screen.dialog().contains("You left 10 baskets at sea. The crews are muttering.")
+  expect screen.dialog().contains("This try made 80 coins. Your best, 180, stands.")
+  expect screen.dialog().contains("1 A gentle swell 18 0 0 180 180")
+}
+
+fn Screen.ignores_e(edit self) -> Bool { @ignores("e") and not @shows("end the day") }
+
+test "e works only at the pause, even in the day's first moment" {
+  var screen = Screen { app: App.new(20, 2), session: ui.Session.new((76, 20)) }
+  expect screen.ignores_e()
+  screen.press("\r")
+  expect screen.ignores_e()
+  screen.press("pe")
+  expect screen.dialog().contains("2 Full nets 0 0 34 0 318") and screen.ignores_e()
+  screen.press("l")
+  expect screen.is_stopped_at("0.00") and screen.shows("Tern: never signaled.")
+  expect screen.shows("It was safe from 2.25 to 5.40 s.") and screen.ignores_e()
+  screen.press("l\r")
+  expect screen.app.number == 3 and screen.app.phase is :briefing
+}
+
+test "e does nothing in a window that's too small" {
+  var screen = Screen.new()
+  screen.session.resize((75, 20))
+  expect screen.ignores_e() and screen.app.phase is :paused
+}
+
+test "ending the last day early ends the season" {
+  var screen = Screen { app: App.new(20, 5), session: ui.Session.new((76, 20)) }
+  screen.pause_at(25s, [1s])
+  screen.press("e")
+  expect screen.shows("The season is over") and screen.dialog().contains("5 Sea fog 4 8 31 40 330")
+  expect screen.dialog().contains("You left 31 baskets at sea. The crews are muttering.")
+  screen.press("l")
+  expect screen.shows("Tern: signaled at 1.00 s, lost 8, made 40 coins.")
+  expect screen.shows("12.05 s too early. It was safe from 13.05 to 17.30 s.")
+  screen.press(" ")
+  screen.wait(24 * 20)
+  expect screen.is_stopped_at("25.00")
+}
+
+test "e neither stops a crossing nor spares it the breakers" {
+  // That's as Tern is signaled, in the middle of its spills, and just before it lands.
+  var screen = Screen { app: App.new(20, 5), session: ui.Session.new((76, 20)) }
+  screen.pause_at(each(1s, 10s, 21.35s), [1s])
+  screen.press("e")
+  expect screen.dialog().contains("You left 31 baskets at sea.")
+  expect screen.dialog().contains("5 Sea fog 4 8 31 40 330")
+  expect screen.status_line() == "The day is over."
+  screen.press("l" + right.repeat(21))
+  expect screen.is_stopped_at("21.40") and screen.shows("4 landed · 8 lost · 31 aboard · 40 coins")
+}
+
+test "e also ends a day whose last crossing runs past dusk" {
+  var screen = Screen.seed_20()
+  screen.pause_at(each(149.5s, 155s), [149.5s])
+  screen.press("e")
+  expect screen.dialog().contains("You left 10 baskets at sea.") and screen.shows("Dark")
+  expect screen.app.day.canoes == Screen.looking_back([149.5s]).app.day.canoes
 }
