@@ -468,8 +468,8 @@ fn Screen.expect_whole(edit self, parts: [Str]) {
 }
 
 // `dawdle` begins a try, signals one canoe and waits. `finish` plays on to the evening, and signals
-// whichever canoe is chosen every so many seconds.
-type Move = enter | signal | pause | retry | next | dawdle(u8) | finish(u8)
+// whichever canoe is chosen every so many seconds. `end` pauses if it has to, and ends the day.
+type Move = enter | signal | pause | retry | next | end | dawdle(u8) | finish(u8)
 
 // The ticket's words: the first of the finished tries that has the most coins.
 fn best_of(finished: [app.Outcome], number: Int) -> app.Outcome? {
@@ -497,6 +497,7 @@ test "whatever is pressed, the results are each day's best finished try" (
       :pause => screen.press("p")
       :retry => screen.press(if phase is :playing { "pr" } else { "r" })
       :next => screen.press("n")
+      :end => screen.press(if phase is :playing { "pe" } else { "e" })
       :dawdle(seconds) => if phase is :briefing | :evening {
         screen.press("r\r ")
         for _ in 0..sea.ticks_per_second * Int(seconds) { screen.app.tick() }
@@ -788,7 +789,8 @@ test "going on from a practice keeps the day's result, and the next day counts" 
 }
 
 // `wait` lets so many ticks go by, and `finish` plays on to the evening with no more signals.
-type Study = look | enter | space | pause | back(u8) | on(u8) | canoe(u8) | wait(u8) | finish
+// `end` pauses if it has to, and ends the day.
+type Study = look | enter | space | pause | end | back(u8) | on(u8) | canoe(u8) | wait(u8) | finish
 
 test "whatever I study or practice, the replay is what happened and my results stay" (
   number: season.DayNumber,
@@ -817,6 +819,17 @@ test "whatever I study or practice, the replay is what happened and my results s
         screen.press(if shown is none and screen.app.phase is :evening { "l" } else { "\r" })
       :space => screen.press(" ")
       :pause => screen.press("p")
+      :end => {
+        // A crossing that's under way goes just as if I'd waited.
+        var waited = copy screen.app.day
+        while waited.canoes.any(boat => boat.stage is :crossing(_)) {
+          waited.tick()
+          moments.push(waited)
+        }
+
+        screen.press(if screen.app.phase is :playing { "pe" } else { "e" })
+        expect screen.app.phase is :evening and screen.app.day.now == waited.now
+      }
       :back(times) => screen.press(left.repeat(times % 8))
       :on(times) => screen.press(right.repeat(times % 8))
       :canoe(digit) => screen.press("{digit % 5 + 1}")

@@ -1,6 +1,7 @@
 // Types into the built program, PROGRAM, on a terminal of its own, and checks what it draws.
 //
-// It brings the first day's canoes home in real time, looks back, begins a practice and quits.
+// It brings the first day's canoes home in real time, looks back, begins a practice, ends that
+// early and quits.
 import exec
 import net
 import settings
@@ -40,7 +41,11 @@ fn main() {
   wait_for(terminal, edit screen, "Gannet: signaled at")
   terminal.add("\r".bytes)
   wait_for(terminal, edit screen, "· Practice")
-  terminal.add("qq".bytes)
+  terminal.add("p".bytes)
+  wait_for(terminal, edit screen, "e end the day")
+  terminal.add("e".bytes)
+  wait_for(terminal, edit screen, "You left")
+  terminal.add("q".bytes)
   wait_for(terminal, edit screen, "Beyond the Breakers, seed")
 
   // Read to the end, since it can't end while the terminal's buffer is full.
