@@ -1,4 +1,5 @@
 // The state of the interface, and what the player can do to it.
+import ./canoe
 import ./day { Day, Tally }
 import ./replay { Control, Replay }
 import ./sea
@@ -30,14 +31,25 @@ pub type App {
   claim every method { @seed == old @seed }
   // Only going on to the next day changes the season's earlier results.
   claim every method except [next_day] { @number == old @number and @earlier == old @earlier }
-  // Only the clock and a signal touch a day that's under way.
-  claim every method except [tick, signal, retry, next_day, practice] { @day == old @day }
+  // Only the clock, a signal and ending it touch a day that's under way.
+  claim every method except [tick, signal, end_day, retry, next_day, practice] { @day == old @day }
   // A try is finished only when its day is over, and today's result is the best such try.
   claim if @phase is :evening { @day.is_over() }
   claim every method except [next_day] {
     has_just_finished = @phase is :evening and old @phase is not :evening and not @is_practice
     @best()
       == if has_just_finished { better((old self).best(), @day.tally()) } else { (old self).best() }
+  }
+  // No evening finds a canoe crossing, or one waiting in daylight unless I've ended that very day.
+  claim if @phase is :evening {
+    every boat in @day.canoes {
+      boat.stage is not :crossing(_)
+        and (boat.stage is not :waiting or @day.now >= sea.dusk or @day.is_ended_early)
+    }
+  }
+  claim if @day.is_ended_early { @phase is :evening }
+  claim every method except [end_day] {
+    if @day.is_ended_early { @day == old @day }
   }
   // A look back is of the day that has just ended, and a practice is of one that has a result.
   claim if @replay is some(open) { @phase is :evening and open.tried == @day }
@@ -136,6 +148,32 @@ pub fn App.pause(edit self) {
 }
 
 pub fn App.end_day(edit self) {
+  claim if old @phase is :paused {
+    @phase is :evening and @day.is_ended_early
+  } else {
+    self == old self
+  }
+
+  // It's the day that I paused, with its crossings finished and nothing else changed.
+  claim every i in 0..@day.canoes.size {
+    was = old @day.canoes[i]
+    if was.stage is :crossing(since) {
+      @day.canoes[i] == canoe.course(@day.sea, was.load, since, @day.now)
+    } else {
+      @day.canoes[i] == was
+    }
+  }
+
+  claim @day.now == old @day.now or any i in 0..@day.canoes.size {
+    old @day.canoes[i].stage is :crossing(_) and @day.canoes[i].stage == :home(@day.now)
+  }
+
+  // It costs me no coin, on the screen or in the results that quitting would have printed.
+  claim @day.tally().coins >= (old @day).tally().coins
+  claim every i in 0..(old self).outcomes().size {
+    i < @outcomes().size and @outcomes()[i].tally.coins >= (old self).outcomes()[i].tally.coins
+  }
+
   if @phase is not :paused { return }
   @day.end_early()
   @phase = :evening

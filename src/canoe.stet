@@ -170,7 +170,11 @@ pub fn Canoe.advance(edit self, waters: Sea, now: Int) {
 // The canoe that a signal at `since` has led to by `now`.
 pub spec fn course(waters: Sea, load: Load, since: Size, now: Size) -> Canoe {
   claim result.load == load and result.signaled_at == since
-  claim if now - since < ticks_to(load, 0) { result.stage == :crossing(since) }
+  claim if now - since < ticks_to(load, 0) {
+    result.stage == :crossing(since)
+  } else {
+    result.stage is :home(at) and at - since == ticks_to(load, 0)
+  }
 
   if now <= since {
     return Canoe { load, aboard: load, stage: :crossing(since), signaled_at: since }

@@ -28,6 +28,11 @@ pub type Day {
       boat == Canoe.new(boat.load)
     }
   }
+  // Only the player ends a day early, and never on a canoe that's crossing.
+  claim every method except [end_early] { @is_ended_early == old @is_ended_early }
+  claim if @is_ended_early {
+    every boat in @canoes { boat.stage is not :crossing(_) }
+  }
   // No action changes how an earlier moment is shown.
   claim every method {
     every moment in 0..=old @now { @as_at(moment) == (old self).as_at(moment) }
@@ -37,7 +42,8 @@ pub type Day {
   claim every method { @sea == old @sea and @canoes.size == old @canoes.size }
   claim every method {
     every i in 0..@canoes.size {
-      @canoes[i].load == old @canoes[i].load and keeps_course(old @canoes[i], @canoes[i], @now)
+      @canoes[i].load == old @canoes[i].load
+        and keeps_course(old @canoes[i], @canoes[i], old @now, @now)
     }
   }
 
@@ -53,11 +59,13 @@ spec fn took_turns(one: Canoe, other: Canoe) -> Bool {
     or second + canoe.ticks_to(other.load, bar_inside - 1) <= first
 }
 
-spec fn keeps_course(before: Canoe, after: Canoe, now: Int) -> Bool {
+spec fn keeps_course(before: Canoe, after: Canoe, then: Int, now: Int) -> Bool {
   match before.stage {
     :waiting => after == before or after.stage == :crossing(now)
     :crossing(since) => after.stage == before.stage
-      or (after.stage == :home(now) and now - since >= canoe.ticks_to(before.load, 0))
+      or (after.stage is :home(at)
+        and then < at <= now
+        and at - since == canoe.ticks_to(before.load, 0))
     :home(_) => after == before
   }
 }
@@ -68,7 +76,7 @@ pub type Refusal = already_signaled | ended_early | too_dark | gap_in_use
 
 // Whether nothing has happened yet.
 pub spec fn Day.is_morning(self) -> Bool {
-  @now == 0 and every boat in @canoes { boat.stage is :waiting }
+  @now == 0 and not @is_ended_early and every boat in @canoes { boat.stage is :waiting }
 }
 
 pub fn Day.new(take waters: Sea, loads: [Load]) -> Day {
@@ -105,6 +113,7 @@ pub fn Day.signal(edit self, index: Size) {
 
   claim succeeds
     == (old @canoes[index].stage is :waiting
+      and not @is_ended_early
       and @now < dusk
       and not (old @canoes).any(boat => (old self).is_in_gap(boat)))
   claim if fails {
@@ -118,6 +127,8 @@ pub fn Day.signal(edit self, index: Size) {
 }
 
 pub fn Day.tick(edit self) {
+  require not @is_ended_early
+
   claim @sea == old @sea and @now == old @now + 1 and @canoes.size == old @canoes.size
   claim every i in 0..@canoes.size { @canoes[i].load == old @canoes[i].load }
 
@@ -153,6 +164,22 @@ pub fn Day.tick(edit self) {
 // Leaves the waiting canoes at sea. Nothing stops a crew that has been signaled, so as at dusk, the
 // day runs on until it's home.
 pub fn Day.end_early(edit self) {
+  // Only a canoe that was crossing changes, and the clock goes no further than its landing.
+  claim @is_ended_early
+  claim every i in 0..@canoes.size {
+    if old @canoes[i].stage is not :crossing(_) { @canoes[i] == old @canoes[i] }
+  }
+
+  claim @now == old @now or any i in 0..@canoes.size {
+    old @canoes[i].stage is :crossing(_) and @canoes[i].stage == :home(@now)
+  }
+
+  // No coin is taken back, and no basket that was landed or lost.
+  claim @tally().coins >= (old self).tally().coins
+  claim every i in 0..@canoes.size {
+    @canoes[i].landed >= old @canoes[i].landed and @canoes[i].lost >= old @canoes[i].lost
+  }
+
   while @canoes.any(boat => boat.stage is :crossing(_)) { @tick() }
   @is_ended_early = true
 }
@@ -162,6 +189,7 @@ pub fn Day.as_at(self, moment: Size) -> Day {
   require moment <= @now
 
   claim result.sea == @sea and result.now == moment and result.canoes.size == @canoes.size
+  claim not result.is_ended_early
   claim every i in 0..@canoes.size { result.canoes[i] == @canoes[i].history(@sea, moment) }
 
   Day { sea: @sea, canoes: @canoes.map(boat => boat.as_at(@sea, moment)), now: moment }

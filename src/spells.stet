@@ -105,9 +105,10 @@ spec fn is_same_deal(tried: Day, again: Day) -> Bool {
     and every i in 0..tried.canoes.size { again.canoes[i].load == tried.canoes[i].load }
 }
 
-// `again` is the day played once more, with just the signals that went before this canoe's.
+// `again` is the day played once more, with just the signals that went before this canoe's, and
+// not yet ended.
 pub proof fn a_signal_in_a_spell_is_taken(tried: Day, index: Size, spell: Spell, again: Day) {
-  require index < tried.canoes.size and is_same_deal(tried, again)
+  require index < tried.canoes.size and is_same_deal(tried, again) and not again.is_ended_early
   require every i in 0..tried.canoes.size {
     boat = tried.canoes[i]
     again.canoes[i].signaled_at
