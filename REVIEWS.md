@@ -1,5 +1,36 @@
 # Reviews
 
+## 2027-01-09, a second review, at 12cf549
+**One bug found.**
+
+### Bug: on a 16-color terminal, the dashed lines and the floats' labels are invisible
+- **Input.** Run `env -u COLORTERM -u NO_COLOR TERM=xterm tmp/main --seed 20` at 80 by 24, and press Enter. `TERM=screen` and `TERM=linux` do the same, and so do days 4 and 5.
+- **The right answer.** The dashed lines can be seen, and each float says how far out it is. README.md asks only for "a UTF-8 terminal of at least 76 columns and 20 rows". The briefing says "Crests above the dashed line break", and rule 7 in NOTES.md says that the dashed lines show the tide.
+- **What it did.** It drew them in blue on the same blue, as in `ESC[0;34;44m 13s out`. Half a second in, 126 characters had their own background's color, and tmux's `capture-pane -e` shows the same colors. The player gets no warning, and can't see:
+  - any dashed line, in the scene, the floats or the log
+  - "13s out", "10s out" and "7s out", so the three readings don't say when their waves arrive
+  - the log's title, "Waves at the bar, newest first"
+  - on day 5, the word "fog" and the fog's wisps, so the floats and the open water are just blank.
+
+  A look back hides its lines and labels too. With 256 colors, true color or `NO_COLOR=1`, they all show.
+
+### For the owner to decide
+The first review's two still stand. README.md says that this one is only tested.
+
+3. **A few scores to match need a signal at one exact moment.** On seed 18, day 1, the score is 186. Signal Petrel at 4.75 s, Gannet at 26.75 s and Tern at 36.50 s, and you make 186. With Gannet at 26.70 s it's 166, and at 26.80 s it's 180. No other order reaches 186, and the lookout's call, which "stays good for 0.75 seconds", stays safe for that long but pays less.
+   - In a separate model of 5,000 days, a player who loses nothing and picks the best order falls short on 26 if each signal is 0.05 s after its first safe moment, and on 141 if it's 0.3 s after.
+   - I don't count this as a bug, since the score can be matched. But a player may keep trying for nothing, which is what calling it a score to match was meant to stop.
+
+### What I tried
+I looked where the first review didn't: at the pictures, the colors, the shell and the advice.
+
+- **Colors** of the built program, cell by cell, with true color, 256, 16 and none.
+- **The pictures against a separate model,** in 38,880 frames from days 1 to 4 of 30 seeds, at four sizes from 76 by 20 up. Every float's reading and `!` agreed. In the scene, a crest that's near the limit can look to be on the wrong side of the dashed line: about 3 in 100 do at 76 by 20, by at most 17 cm, which is under a quarter of a row.
+- **The shell:** Ctrl-Z in a crossing, then a resize, `bg` and `fg`; closing the terminal at a briefing, in a day and in a replay, with and without SIGHUP ignored; and pipes or files for input and output. It resumed where it was, exited at once, or refused, as it should.
+- **Keys:** keypad-mode arrows, Ctrl-S, Ctrl-Q, Ctrl-L, Ctrl-backslash, a lone Esc, a cut-off escape sequence and a byte that isn't UTF-8. The arrows worked, and the rest neither signaled a canoe nor stopped the clock.
+- **A whole day in real time** took 150.2 s, 3 s of CPU and 3 MB. A replay keeps time late in the day too, and an evening uses no CPU.
+- **Day 4's advice,** that by dusk only a light canoe will fit, in the model of 1,000 seeds. In the last 25 s the lightest canoe has a safe spell on 966 of them, and the heaviest on 103, so it's fair.
+
 ## 2027-01-09, at 216c169
 **No bug found.**
 
