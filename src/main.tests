@@ -4,6 +4,7 @@ import system { FakeEnv, FakeLog, FakeStdin, FakeStdout }
 import tasks
 import unix { FakeTerminal }
 import extra/tui
+import ./pictures
 
 with Env = FakeEnv.new(),
   Log = FakeLog.new(),
@@ -257,4 +258,40 @@ test "the day's row is printed, however and wherever I leave a look back or a be
   _ = main()
   expect Stdout.out.contains("Practice made 180 coins.")
   expect printed_rows() == ["1 A gentle swell 16 2 0 160 180"]
+}
+
+test "the labels and the dashed lines can be seen, whatever colors the terminal says it has" {
+  run_as_written()
+  Env.arguments = ["--seed", "20"]
+  Env.vars = Map.of_pairs(
+    each(
+      [("TERM", "xterm")],
+      [("TERM", "screen")],
+      [("TERM", "linux")],
+      [("TERM", "xterm-256color")],
+      [("TERM", "xterm-256color"), ("COLORTERM", "truecolor")],
+      [("TERM", "xterm"), ("NO_COLOR", "1")],
+    )
+  )
+  (columns, rows) = each((80, 24), (76, 20))
+  (Terminal.columns, Terminal.rows) = (columns, rows)
+  Stdin.after(1s, "\r")
+  leave(:ctrl_c, 1510ms)
+  _ = main()
+
+  var pane = tui.Pane.new(columns, rows, 0)
+  for call in Stdout.write_unbuffered.calls { _ = pane.push(call.args.data) }
+  shown = pictures.read_back(pane.frame(0))
+  expect shown.hidden() == ""
+  for label in ["13s out", "10s out", "7s out", "Waves at the bar, newest first"] {
+    expect shown.line(2).contains(label)
+  }
+
+  // Each float and the log have a line below their titles, and the scene's is below them.
+  scene_top = 2 + rows / 4
+  for left in [0, 15, 30, 45] {
+    expect ["__", "--", "¯¯"].any(dashes => shown.strip(left, 11).has(dashes, 3, scene_top))
+  }
+
+  expect ["_ _", "- -", "¯ ¯"].any(dashes => shown.has(dashes, scene_top, rows - 5))
 }

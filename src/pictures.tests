@@ -1,5 +1,6 @@
 // Reads a drawn frame back, as a player would. It doesn't call the code that paints, so that a slip
 // there can't hide itself.
+import colors { ColorSupport }
 import extra/tui { Color, Frame, Style }
 
 pub data Cell { glyph: Char, style: Style = Style {} }
@@ -21,12 +22,35 @@ pub fn read_back(frame: Frame) -> Picture {
   Picture { columns: frame.columns, rows: frame.rows, cells }
 }
 
+// What a terminal that has these colors makes of a frame.
+pub fn on_terminal(frame: Frame, palette: ColorSupport) -> Picture {
+  var display = tui.Display.new(tui.Modes { palette })
+  var pane = tui.Pane.new(frame.columns, frame.rows, 0)
+  _ = pane.push(display.draw(frame))
+  read_back(pane.frame(0))
+}
+
+// The characters that can't be seen, because they have their own background's color.
+pub fn Picture.hidden(self) -> Text {
+  @cells.flat_map(row => row.filter(cell => cell.is_hidden())).map(cell => "{cell.glyph}").join("")
+}
+
+// The terminal's usual color for text is never its usual background.
+fn Cell.is_hidden(self) -> Bool {
+  @glyph != ' ' and @style.color != :usual and @style.color == @style.background
+}
+
 // Some of the columns, as a picture of their own.
 pub fn Picture.strip(self, left: Size, columns: Size) -> Picture {
   Picture { columns, rows: @rows, cells: @cells.map(row => copy row[left..left + columns]) }
 }
 
 pub fn Picture.line(self, row: Size) -> Text { @cells[row].map(cell => "{cell.glyph}").join("") }
+
+// Whether one of the rows in `from..to` has this text.
+pub fn Picture.has(self, text: Str, from: Size, to: Size) -> Bool {
+  List.filled_by(to - from, row => @line(from + row)).any(line => line.contains(text))
+}
 
 // The level at the bottom of a row. Levels are in eighths of a row, from the picture's bottom.
 pub fn Picture.floor_of(self, row: Int) -> Int { 8 * (@rows - 1 - row) }

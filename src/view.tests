@@ -993,3 +993,26 @@ test "e also ends a day whose last crossing runs past dusk" {
   expect screen.dialog().contains("You left 10 baskets at sea.") and screen.shows("Dark")
   expect screen.app.day.canoes == Screen.looking_back([149.5s]).app.day.canoes
 }
+
+test "with 16 colors, I can see the fog, a spill and a look back" {
+  var screen = Screen.new(5, seed: 20)
+  foggy = pictures.on_terminal(screen.frame(), :ansi16)
+  expect foggy.hidden() == "" and foggy.line(2).contains("13s out: fog") and foggy.has("░", 8, 19)
+
+  // The scene's top row has fog on the left, and clear sky over the bar.
+  expect foggy.cells[8][0].style.background != foggy.cells[8][60].style.background
+
+  screen.wait(20)
+  screen.press(" ")
+  while screen.app.day.tally().lost == 0 { screen.app.tick() }
+  spill = pictures.on_terminal(screen.frame(), :ansi16)
+  expect spill.hidden() == "" and spill.has("●", 8, 19)
+
+  screen.pause_at(25s, [])
+  screen.press("el")
+  replay = pictures.on_terminal(screen.frame(), :ansi16)
+  expect replay.hidden() == ""
+  for part in ["13s out", "newest first", "- - -", "0 s ·", "█ safe"] {
+    expect replay.has(part, 0, 24)
+  }
+}
