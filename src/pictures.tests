@@ -22,6 +22,8 @@ pub fn read_back(frame: Frame) -> Picture {
   Picture { columns: frame.columns, rows: frame.rows, cells }
 }
 
+pub const palettes = [ColorSupport.true_color, :ansi256, :ansi16, :no_color]
+
 // What a terminal that has these colors makes of a frame.
 pub fn on_terminal(frame: Frame, palette: ColorSupport) -> Picture {
   var display = tui.Display.new(tui.Modes { palette })
@@ -35,9 +37,18 @@ pub fn Picture.hidden(self) -> Text {
   @cells.flat_map(row => row.filter(cell => cell.is_hidden())).map(cell => "{cell.glyph}").join("")
 }
 
-// The terminal's usual color for text is never its usual background.
+// The terminal's usual color for text is never its usual background. But some terminals, such as
+// Linux's console, have no bright backgrounds, and some brighten bold text.
 fn Cell.is_hidden(self) -> Bool {
-  @glyph != ' ' and @style.color != :usual and @style.color == @style.background
+  @glyph != ' '
+    and @style.color != :usual
+    and (@style.color == @style.background or @style.color == dull(@style.background))
+}
+
+// Colors 8 to 15 are the bright versions of the eight that have names.
+fn dull(color: Color) -> Color {
+  named = [Color.black, :red, :green, :yellow, :blue, :magenta, :cyan, :white]
+  if color is :numbered(number) and 8 <= number <= 15 { named[number - 8] } else { color }
 }
 
 // Some of the columns, as a picture of their own.

@@ -1016,3 +1016,41 @@ test "with 16 colors, I can see the fog, a spill and a look back" {
     expect replay.has(part, 0, 24)
   }
 }
+
+// Whatever colors the terminal has, it shows every character of the frame, and none is hidden.
+fn Screen.expect_all_visible(edit self) {
+  frame = @frame()
+  drawn = pictures.read_back(frame)
+  for palette in pictures.palettes {
+    shown = pictures.on_terminal(frame, palette)
+    expect (palette, shown.hidden()) == (palette, "")
+    for row in 0..drawn.rows { expect shown.line(row) == drawn.line(row) }
+  }
+}
+
+test "nothing is drawn in its own background's color, on any screen or terminal" (
+  seed: Int,
+  number: season.DayNumber,
+  extra: (u8, u8),
+  waits: [u8; 6],
+) {
+  set_time_limit(120s)
+  size = (76 + extra.0 % 40, 20 + extra.1 % 16)
+  var screen = Screen { app: App.new(seed, number), session: ui.Session.new(size) }
+  screen.expect_all_visible()
+  screen.press("\r")
+  for ticks in waits {
+    screen.press(" ")
+    for _ in 0..=ticks { screen.app.tick() }
+    screen.expect_all_visible()
+  }
+
+  // The pause, the evening, a look back, a practice and a window that's too small.
+  for key in ["p", "e", "l", "\r"] {
+    screen.press(key)
+    screen.expect_all_visible()
+  }
+
+  screen.session.resize((75, 20))
+  screen.expect_all_visible()
+}
