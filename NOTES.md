@@ -18,6 +18,7 @@
 12. Neither looking back nor practice ever changes my results, however I leave them.
 13. Ending a day early never costs me a coin that I've already made.
 14. A day ends before dusk with a canoe still waiting only if I've asked for that.
+15. Whatever colors my terminal has, nothing that I'm meant to see is drawn in its own background's color.
 
 ## Other rules
 - The gap in the bar takes one canoe at a time.

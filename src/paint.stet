@@ -1,7 +1,13 @@
 // The colors and brushes that the pictures share.
 import extra/tui { Color, Frame, Style }
 
-pub const sky: Color = :rgb(16, 28, 48)
+// A terminal with 16 colors shows anything that has much of a tint by its hue alone. These three
+// are gray enough to come out as black, dark gray and light gray. Any bluer, and they'd be one
+// blue.
+pub const sky: Color = :rgb(18, 26, 40)
+pub const mist: Color = :rgb(56, 66, 78)
+pub const faint: Color = :rgb(138, 148, 160)
+
 pub const water: Color = :rgb(30, 110, 170)
 pub const foam: Color = :rgb(240, 248, 255)
 pub const sand: Color = :rgb(214, 184, 122)
@@ -9,7 +15,6 @@ pub const wet_sand: Color = :rgb(150, 126, 82)
 pub const hull: Color = :rgb(176, 104, 56)
 pub const gold: Color = :rgb(255, 204, 72)
 pub const warning: Color = :rgb(255, 96, 80)
-pub const faint: Color = :rgb(120, 140, 165)
 
 const eighths = [" ", "▁", "▂", "▃", "▄", "▅", "▆", "▇", "█"]
 
@@ -29,7 +34,7 @@ pub fn on_sky(color: Color) -> Style { Style { color, background: sky } }
 
 // Covers the columns to the left of `edge`, give or take a few, with drifting wisps.
 pub fn fog(edit frame: Frame, edge: Int, now: Int) {
-  style = Style { color: faint, background: :rgb(52, 66, 86) }
+  style = Style { color: faint, background: mist }
   for row in 0..frame.rows {
     drift = F64(now) / 40.0 + F64(row) * 2.3
     for column in 0..edge + ((drift.sin() + 1.0) * 1.5).to_int_clamped(0, 3) {

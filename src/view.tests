@@ -1012,7 +1012,7 @@ test "with 16 colors, I can see the fog, a spill and a look back" {
   screen.press("el")
   replay = pictures.on_terminal(screen.frame(), :ansi16)
   expect replay.hidden() == ""
-  for part in ["13s out", "newest first", "- - -", "0 s ·", "█ safe"] {
+  for part in ["13s out", "newest first", "_ _ _", "0 s ·", "█ safe"] {
     expect replay.has(part, 0, 24)
   }
 }
