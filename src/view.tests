@@ -1054,3 +1054,17 @@ test "nothing is drawn in its own background's color, on any screen or terminal"
   screen.session.resize((75, 20))
   screen.expect_all_visible()
 }
+
+test "with no colors, fog isn't sky or sand, and the log shows which waves broke" {
+  var screen = Screen.new(5, seed: 20)
+  shown = pictures.on_terminal(screen.frame(), :no_color)
+
+  // The scene's first 20 columns are in the fog, and its last is the beach, with sky above that.
+  (sky, sand) = (shown.cells[8][79], shown.cells[18][79])
+  for row in 8..19 {
+    expect not shown.cells[row][..20].any(cell => cell == sky or cell == sand)
+  }
+
+  // The log's newest wave passed over the bar, and the one before it broke.
+  expect shown.cells[7][45].glyph == '█' and shown.cells[7][46] != shown.cells[7][45]
+}
