@@ -28,6 +28,7 @@
 - A catch sells as it lands: at 10 coins a basket for the first 40 seconds, and then 1 less at once and every 15 seconds after, down to 3.
 - Dusk comes after 150 seconds, and no signal can be seen after it. A canoe that has been signaled by then finishes its crossing, and the baskets in one that hasn't count as still aboard.
 - A float's reading is its last crest's height above still water, so a ripple in a lull can read 0.0 or less.
+- Sky, water, sand, white water and fog each look different, even with no colors: sky is blank, water is █, sand is ▒, white water is ▓ (in the log too), and fog is dots with wisps of ░. With no colors, a float's warning is the ! in its reading.
 - Behind the bar the waves are drawn dying away, and nothing breaks there.
 - The lookout calls the lulls on day 1 only, and a call stays good for 0.75 seconds. On day 5, fog hides the floats and the open water.
 - A spill or a landing is announced for 3 seconds, beside any call of the lookout's. If one canoe has just landed and another has just spilled, the spill is shown.

@@ -18,6 +18,16 @@ pub const warning: Color = :rgb(255, 96, 80)
 
 const eighths = [" ", "▁", "▂", "▃", "▄", "▅", "▆", "▇", "█"]
 
+// Without colors, each thing is known by its shade: fog is ░ and dots, sand ▒, white water ▓ and
+// water █.
+pub fn put_sand(edit frame: Frame, column: Int, row: Int) {
+  frame.put(column, row, "▒", Style { color: sand, background: wet_sand })
+}
+
+pub fn put_white_water(edit frame: Frame, column: Int, row: Int) {
+  frame.put(column, row, "▓", Style { color: foam, background: water })
+}
+
 // Fills a column from the bottom to `level`, in eighths of a row, with sky above that. It uses
 // blocks and not backgrounds, so that a terminal without colors shows the same shape.
 pub fn fill_column(edit frame: Frame, column: Int, level: Int, color: Color) {
@@ -39,7 +49,7 @@ pub fn fog(edit frame: Frame, edge: Int, now: Int) {
     drift = F64(now) / 40.0 + F64(row) * 2.3
     for column in 0..edge + ((drift.sin() + 1.0) * 1.5).to_int_clamped(0, 3) {
       is_thick = (F64(column) / 7.0 - drift).sin() > 0.4
-      frame.put(column, row, if is_thick { "░" } else { " " }, style)
+      frame.put(column, row, if is_thick { "░" } else { "·" }, Style { ..style, dim: not is_thick })
     }
   }
 }

@@ -72,8 +72,10 @@ pub fn Picture.row_with(self, column: Size, glyphs: Str) -> Size? {
   @cells.find_where(row => wanted.has(row[column].glyph))
 }
 
-// Unicode has the blocks of one to eight eighths in order.
+// Unicode has the blocks of one to eight eighths in order. White water has a shade for its full
+// one.
 fn eighths(glyph: Char) -> Int? {
+  if glyph == '▓' { return 8 }
   if glyph is '▁'..='█' { Int(glyph) - 0x2580 } else { none }
 }
 

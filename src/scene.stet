@@ -106,21 +106,20 @@ fn draw_column(edit frame: Frame, column: Int, waters: Sea, now: Int) {
   }
 
   for row in paint.row_of(frame, sand_level - 4)..frame.rows {
-    frame.put(column, row, "░", Style { color: paint.sand, background: paint.wet_sand })
+    paint.put_sand(edit frame, column, row)
   }
 }
 
 fn draw_breaker(edit frame: Frame, crest: Int, waters: Sea, now: Int) {
   front = column_of(frame, crest)
   top = paint.row_of(frame, level_of(frame, surface(waters, distance_at(frame, front), now)))
-  white = Style { color: paint.foam, background: paint.water }
   for column in column_of(frame, min(crest + foam_length, bar_outside))..=front {
     row = paint.row_of(frame, level_of(frame, surface(waters, distance_at(frame, column), now)))
-    frame.put(column, row, "▓", white)
-    frame.put(column, row + 1, if column == front { "▓" } else { "▒" }, white)
+    paint.put_white_water(edit frame, column, row)
+    paint.put_white_water(edit frame, column, row + 1)
   }
 
-  frame.put(front, top + 2, "▒", white)
+  paint.put_white_water(edit frame, front, top + 2)
   spray = if (now / 3) % 2 == 0 { "·°*" } else { "°·:" }
   frame.put(front - 2, top - 1, spray, paint.on_sky(paint.foam))
 }

@@ -28,7 +28,7 @@ test "a canoe that loses catch is drawn in white water" {
       draw(edit frame, today, none, :clear)
       rows = frame.text().lines().map(line => line.pad_end(400).char_list())
       column = column_of(frame, spill.distance)
-      expect rows.any(row => row[column] == '1') and rows.any(row => row[column] is '▓' | '▒')
+      expect rows.any(row => row[column] == '1') and rows.any(row => row[column] == '▓')
       spills += 1
     }
   }
@@ -128,9 +128,9 @@ fn Picture.distances_with(self, glyphs: Str) -> List<Int> {
 
 test "the sandbar is drawn where waves break" {
   picture = picture_of(Day.new(waters, []), to_scale)
-  bar_top = picture.row_with(170 - 30, "░") else panic("there's no bar")
+  bar_top = picture.row_with(170 - 30, "▒") else panic("there's no bar")
   for distance in 12..=170 {
-    expect (picture.row_with(170 - distance, "░") == bar_top) == (18 <= distance <= 42)
+    expect (picture.row_with(170 - distance, "▒") == bar_top) == (18 <= distance <= 42)
   }
 }
 

@@ -125,6 +125,12 @@ fn draw_log(edit frame: Frame, waters: Sea, now: Int) {
       level,
       if crest.breaks { paint.foam } else { paint.water },
     )
+    if crest.breaks {
+      for row in frame.rows - level / 8..frame.rows {
+        paint.put_white_water(edit frame, column, row)
+      }
+    }
+
     paint.mark_limit(edit frame, column, log_level(frame, waters.tide.limit(now)), above: level)
   }
 
