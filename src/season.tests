@@ -58,3 +58,13 @@ test "reading the sea pays much better than ignoring it" {
 
   expect blind * 4 < careful * 3
 }
+
+test "three seasons' scores to match" {
+  (seed, scores) = each(
+    (2, [175, 308, 313, 315, 319]),
+    (18, [176, 268, 316, 301, 360]),
+    (20, [172, 311, 256, 316, 330]),
+  )
+
+  expect List.filled_by(last_day, at => deal(seed, at + 1).par) == scores
+}

@@ -1068,3 +1068,25 @@ test "with no colors, fog isn't sky or sand, and the log shows which waves broke
   // The log's newest wave passed over the bar, and the one before it broke.
   expect shown.cells[7][45].glyph == '█' and shown.cells[7][46] != shown.cells[7][45]
 }
+
+// Plays from the briefing to the evening, signaling each canoe by its number at its time.
+fn Screen.finish_in_order(edit self, signals: [(Int, Duration)]) {
+  @press("\r")
+  while @app.phase is :playing {
+    for (number, time) in signals {
+      if tick * @app.day.now == time { @press("{number} ") }
+    }
+
+    @app.tick()
+  }
+}
+
+test "I match the lookout by signaling 0.75 seconds after her calls, and can beat her if I'm quick" {
+  var screen = Screen { app: App.new(18, 1), session: ui.Session.new((76, 20)) }
+  expect screen.dialog().contains("The score to match is 176 coins.")
+  screen.finish_in_order([(2, 5.5s), (3, 27.5s), (1, 49.2s)])
+  screen.expect_whole(["You matched the old lookout!", "1 A gentle swell 19 0 0 176 176"])
+  screen.press("r")
+  screen.finish_in_order([(2, 4.75s), (3, 26.8s), (1, 36.5s)])
+  screen.expect_whole(["You beat the old lookout!", "1 A gentle swell 19 0 0 180 176"])
+}
