@@ -68,3 +68,41 @@ test "three seasons' scores to match" {
 
   expect List.filled_by(last_day, at => deal(seed, at + 1).par) == scores
 }
+
+// Up to 0.75 seconds.
+type Lateness = Int where 0 <= it <= 15
+
+// Takes the heaviest canoe first, and signals it so many ticks after the lookout first calls it.
+fn follow_calls(take today: Day, lateness: [Lateness; 5], takes_last_of_tie: Bool) -> day.Tally {
+  order = List
+    .filled_by(today.canoes.size, index => Size(index))
+    .sorted_by(index => (-today.canoes[index].load, if takes_last_of_tie { -index } else { index }))
+  for turn, index in order {
+    while not lookout.calls(today, index) {
+      if today.is_over() { return today.tally() }
+      today.tick()
+    }
+
+    for _ in 0..lateness[turn] { today.tick() }
+    today.signal(index) catch _ { panic("a signal was refused after her call") }
+  }
+
+  while not today.is_over() { today.tick() }
+  today.tally()
+}
+
+test "within 0.75 seconds of her calls, I land every basket and make at least the score" (
+  seed: Int,
+  lateness: [Lateness; 5],
+  takes_last_of_tie: Bool,
+) {
+  set_time_limit(120s)
+  for number in 1..=last_day {
+    dealt = deal(seed, number)
+    mine = follow_calls(dealt.day, lateness, takes_last_of_tie)
+    expect mine.landed == dealt.day.tally().aboard and mine.coins >= dealt.par
+
+    // Nor is the score any lower than it has to be.
+    expect follow_calls(dealt.day, [15; 5], takes_last_of_tie).coins == dealt.par
+  }
+}
