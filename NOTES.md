@@ -19,6 +19,7 @@
 13. Ending a day early never costs me a coin that I've already made.
 14. A day ends before dusk with a canoe still waiting only if I've asked for that.
 15. Whatever colors my terminal has, nothing that I'm meant to see is drawn in its own background's color.
+16. If I take the heaviest canoe first each time, and signal within 0.75 seconds of when the lookout would first call it, I land every basket and make at least the score to match.
 
 ## Other rules
 - The gap in the bar takes one canoe at a time.
@@ -32,7 +33,7 @@
 - Behind the bar the waves are drawn dying away, and nothing breaks there.
 - The lookout calls the lulls on day 1 only, and a call stays good for 0.75 seconds. On day 5, fog hides the floats and the open water.
 - A spill or a landing is announced for 3 seconds, beside any call of the lookout's. If one canoe has just landed and another has just spilled, the spill is shown.
-- The briefing gives the lookout's coins as the score to match. On a tie with her, the verdict is "You matched the old lookout!"
+- The briefing, the verdicts and the ledgers all use the lookout's coins as the score to match. A day on which she wouldn't land every basket is passed over. On a tie with her, the verdict is "You matched the old lookout!"
 - Trying a day again doesn't ask first, and brings the same sea and catch.
 - A try is finished when it reaches its evening, and a practice isn't a try that counts. A day's result is the whole row of its finished try with the most coins, or the earlier one on a tie. That's the row in every ledger and total, and in what's printed on leaving.
 - A try that's given up never replaces a finished one. If no try of the day has finished, leaving prints the one that's under way as far as it got, and no row for a day that's at its briefing.

@@ -32,7 +32,7 @@ pub fn crosses_dry(waters: Sea, load: Load, start: Size) -> Bool {
   true
 }
 
-// Whether she would signal this canoe now.
+// Whether she would call this canoe now.
 pub fn calls(today: Day, index: Size) -> Bool {
   if today.refusal(index) is not none or today.now + reaction_ticks >= dusk { return false }
   for delay in 0..=reaction_ticks {
@@ -43,7 +43,8 @@ pub fn calls(today: Day, index: Size) -> Bool {
 }
 
 // Plays a day to its end. She takes the heaviest canoe first, and waits as long as it needs, so a
-// player who fits light ones into short lulls can do better.
+// player who fits light ones into short lulls can do better. She signals as late as her call
+// allows, so that a player who follows it can't do worse.
 pub fn play(take today: Day) -> Day {
   // She has the same sea and the same catch as the player.
   claim result.sea == old today.sea and result.canoes.size == old today.canoes.size
@@ -52,6 +53,7 @@ pub fn play(take today: Day) -> Day {
   while not today.is_over() {
     next = today.canoes.find_max_by(boat => if boat.stage is :waiting { boat.load } else { 0 })
     if next is some(index) and calls(today, index) {
+      for _ in 0..reaction_ticks { today.tick() }
       today.signal(index) catch _ { panic("she called a canoe that can't be signaled") }
     }
 

@@ -204,14 +204,14 @@ test "a finished day is printed, however and wherever I leave the next try" {
   Stdin.after(45s, each("r", "r\r ", "r\r p", "r\r pr"))
   leave(each(Exit.all), 46s)
   _ = main()
-  expect printed_rows() == ["1 A gentle swell 18 0 0 180 180"]
+  expect printed_rows() == ["1 A gentle swell 18 0 0 180 172"]
 }
 
 test "a try that's given up doesn't replace a finished one, even if it has earned more" {
   set_time_limit(120s)
   run_as_written()
   Env.arguments = ["--seed", "20"]
-  (has_finished, row) = each((true, "0 0 18 0 180"), (false, "8 0 10 80 180"))
+  (has_finished, row) = each((true, "0 0 18 0 172"), (false, "8 0 10 80 172"))
   if has_finished {
     type_try(1s, [])
     Stdin.after(155s, "r")
@@ -231,7 +231,7 @@ test "a day that I've ended early is printed" {
   Stdin.after(31010ms, "pe")
   Stdin.after(32s, each("q", "rq"))
   expect main() == 0 and Stdout.out.contains("You left 4 baskets at sea.")
-  expect printed_rows() == ["1 A gentle swell 14 0 4 140 180"]
+  expect printed_rows() == ["1 A gentle swell 14 0 4 140 172"]
 }
 
 test "after n, quitting prints just the day that was kept" {
@@ -241,7 +241,7 @@ test "after n, quitting prints just the day that was kept" {
   type_try(1s, [500ms, 12s, 24s])
   Stdin.after(45s, "r\rpnnq")
   expect main() == 0
-  expect printed_rows() == ["1 A gentle swell 16 2 0 160 180"]
+  expect printed_rows() == ["1 A gentle swell 16 2 0 160 172"]
 }
 
 test "the day's row is printed, however and wherever I leave a look back or a better practice" {
@@ -257,7 +257,7 @@ test "the day's row is printed, however and wherever I leave a look back or a be
   leave(each(Exit.all), 53s)
   _ = main()
   expect Stdout.out.contains("Practice made 180 coins.")
-  expect printed_rows() == ["1 A gentle swell 16 2 0 160 180"]
+  expect printed_rows() == ["1 A gentle swell 16 2 0 160 172"]
 }
 
 test "the labels and the dashed lines can be seen, whatever colors the terminal says it has" {

@@ -82,7 +82,11 @@ test "the choice skips canoes that have gone, and wraps around" {
 fn Screen.play_well(edit self) {
   while @app.phase is :playing {
     next = @app.day.canoes.find_max_by(boat => if boat.stage is :waiting { boat.load } else { 0 })
-    if next is some(index) and lookout.calls(@app.day, index) { @press("{index + 1} ") }
+    if next is some(index) and lookout.calls(@app.day, index) {
+      @wait(15)
+      @press("{index + 1} ")
+    }
+
     @wait(1)
   }
 }
@@ -333,14 +337,14 @@ fn Screen.dialog(edit self) -> Text {
 
 test "the briefing gives my best once I've finished the day" {
   var screen = Screen.seed_20()
-  expect screen.dialog().contains("The score to match is 180 coins.")
+  expect screen.dialog().contains("The score to match is 172 coins.")
   screen.press("\r pr")
   expect screen.dialog().contains("The canoes are back") and not screen.dialog().contains("best")
 
   screen.finish(gannet_at(26s))
-  expect screen.dialog().contains("Every basket is on the beach. You matched the old lookout!")
+  expect screen.dialog().contains("Every basket is on the beach. You beat the old lookout!")
   screen.press("r")
-  expect screen.dialog().contains("The score to match is 180 coins. Your best so far is 180.")
+  expect screen.dialog().contains("The score to match is 172 coins. Your best so far is 180.")
 }
 
 test "a worse try gets its own verdict, and the best one stands for the season" {
@@ -348,38 +352,38 @@ test "a worse try gets its own verdict, and the best one stands for the season" 
   screen.finish(gannet_at(26s))
   screen.press("r")
   screen.finish(gannet_at(24s))
-  expect screen.dialog().contains("The breakers took 2 baskets. The crews will trust you again.")
+  expect screen.dialog().contains("The breakers took 2 baskets. The old lookout nods.")
   expect screen.dialog().contains("This try made 160 coins. Your best, 180, stands.")
-  expect screen.dialog().contains("1 A gentle swell 18 0 0 180 180")
+  expect screen.dialog().contains("1 A gentle swell 18 0 0 180 172")
   expect screen.text().contains("16 landed · 2 lost · 0 aboard · 160 coins")
   expect screen.text().contains("●●××") and screen.text().contains(" 20 coins")
 
   screen.press("\r")
   screen.finish([])
-  expect screen.dialog().contains("1 A gentle swell 18 0 0 180 180 2 Full nets 0 0 34 0 318")
-  expect screen.dialog().contains("Season 18 0 34 180 498")
+  expect screen.dialog().contains("1 A gentle swell 18 0 0 180 172 2 Full nets 0 0 34 0 311")
+  expect screen.dialog().contains("Season 18 0 34 180 483")
   expect not screen.dialog().contains("stands")
 }
 
 test "a better try replaces the earlier one" {
   var screen = Screen.seed_20()
   screen.finish(gannet_at(24s))
-  expect screen.dialog().contains("1 A gentle swell 16 2 0 160 180")
+  expect screen.dialog().contains("1 A gentle swell 16 2 0 160 172")
   screen.press("r")
   screen.finish(gannet_at(26s))
-  expect screen.dialog().contains("1 A gentle swell 18 0 0 180 180")
+  expect screen.dialog().contains("1 A gentle swell 18 0 0 180 172")
   expect not screen.dialog().contains("stands")
 }
 
 test "on a tie, the earlier try's whole row stays" {
   var screen = Screen.seed_20()
   screen.finish([500ms, 12s])
-  expect screen.dialog().contains("1 A gentle swell 14 0 4 140 180")
+  expect screen.dialog().contains("1 A gentle swell 14 0 4 140 172")
   screen.press("r")
   screen.finish(gannet_at(23s))
   expect screen.dialog().contains("The breakers took 4 baskets.")
   expect screen.dialog().contains("This try made 140 coins. Your best, 140, stands.")
-  expect screen.dialog().contains("1 A gentle swell 14 0 4 140 180")
+  expect screen.dialog().contains("1 A gentle swell 14 0 4 140 172")
 }
 
 fn Screen.ignores(edit self, key: Str) -> Bool {
@@ -398,7 +402,7 @@ test "n goes on with the kept result, from the briefing or the pause" {
   screen.press(each("r", "r\rp", "r\r q"))
   expect screen.dialog().contains("n next day")
   screen.press("n")
-  expect screen.dialog().contains("The score to match is 318 coins.")
+  expect screen.dialog().contains("The score to match is 311 coins.")
   expect not screen.dialog().contains("best") and screen.ignores_n()
   expect screen.app.day == season.deal(20, 2).day and screen.app.outcomes() == kept
 }
@@ -700,9 +704,9 @@ test "a practice has its own verdict and look back, and the day's row stays" {
   var screen = Screen.looking_back(gannet_at(24s))
   expect screen.shows("enter practice") and not screen.shows("Practice")
   screen.finish([26s])
-  expect screen.dialog().contains("Every basket is on the beach. You matched the old lookout!")
+  expect screen.dialog().contains("Every basket is on the beach. You beat the old lookout!")
   expect screen.dialog().contains("Practice made 180 coins. Your best, 160, stands.")
-  expect screen.dialog().contains("1 A gentle swell 16 2 0 160 180")
+  expect screen.dialog().contains("1 A gentle swell 16 2 0 160 172")
   expect not screen.shows("This try made")
 
   screen.press("l")
@@ -719,7 +723,7 @@ test "r begins a try that counts, from a practice's evening or its pause" {
   screen.press("r")
   expect screen.dialog().contains("Your best so far is 160.") and screen.ignores("l")
   screen.finish(gannet_at(26s))
-  expect screen.dialog().contains("1 A gentle swell 18 0 0 180 180")
+  expect screen.dialog().contains("1 A gentle swell 18 0 0 180 172")
   expect not screen.shows("Practice") and not screen.shows("stands")
 
   screen.press("l2\r")
@@ -881,7 +885,7 @@ test "e at the pause brings the evening at once" {
   screen.wait(3)
   screen.expect_whole([
     "You left 4 baskets at sea. The crews will trust you again.",
-    "1 A gentle swell 14 0 4 140 180",
+    "1 A gentle swell 14 0 4 140 172",
     "enter next day",
     "r try this day again",
     "l look back",
@@ -901,7 +905,7 @@ test "the look back ends where the try did, and a practice can take over from th
   screen.press(right.repeat(9))
   expect screen.is_stopped_at("30.00") and screen.ignores(right)
   screen.finish([31s])
-  expect screen.dialog().contains("Every basket is on the beach. The old lookout nods.")
+  expect screen.dialog().contains("Every basket is on the beach. You beat the old lookout!")
   expect screen.dialog().contains("Practice made 176 coins. Your best, 140, stands.")
 }
 
@@ -923,7 +927,7 @@ test "e ends a practice too, and it still doesn't count" {
   screen.press("e")
   expect screen.dialog().contains(verdict) and screen.status_line() == "The day is over."
   expect screen.dialog().contains("Practice made {made} coins. Your best, 140, stands.")
-  expect screen.dialog().contains("1 A gentle swell 14 0 4 140 180")
+  expect screen.dialog().contains("1 A gentle swell 14 0 4 140 172")
 }
 
 test "a better try stands when I end a later one early" {
@@ -935,7 +939,7 @@ test "a better try stands when I end a later one early" {
   screen.press("e")
   expect screen.dialog().contains("You left 10 baskets at sea. The crews are muttering.")
   expect screen.dialog().contains("This try made 80 coins. Your best, 180, stands.")
-  expect screen.dialog().contains("1 A gentle swell 18 0 0 180 180")
+  expect screen.dialog().contains("1 A gentle swell 18 0 0 180 172")
 }
 
 fn Screen.ignores_e(edit self) -> Bool { @ignores("e") and not @shows("end the day") }
@@ -946,7 +950,7 @@ test "e works only at the pause, even in the day's first moment" {
   screen.press("\r")
   expect screen.ignores_e()
   screen.press("pe")
-  expect screen.dialog().contains("2 Full nets 0 0 34 0 318") and screen.ignores_e()
+  expect screen.dialog().contains("2 Full nets 0 0 34 0 311") and screen.ignores_e()
   screen.press("l")
   expect screen.is_stopped_at("0.00") and screen.shows("Tern: never signaled.")
   expect screen.shows("It was safe from 2.25 to 5.40 s.") and screen.ignores_e()
