@@ -237,5 +237,4 @@ pub proof fn keeping_up_pays_as_well(mine: Day, fleet: [Canoe], hers: Day) {
   }
 
   earnings_add_up(fleet, hers.canoes)
-  permutation_sum(fleet, mine.canoes, boat => day.earnings(boat))
 }
