@@ -1,7 +1,7 @@
 # Notes
 
 ## Open questions
-- What should e do while a canoe is crossing? The ticket ends the day at the moment of the pause, with every other basket still aboard. That would stop a signaled canoe and spare it the breakers ahead, which rule 4 forbids, and the ticket doesn't name that rule. So for now the evening still comes at once, but as of the moment when the last crossing canoe lands, with the spills and coins that waiting would have brought.
+None.
 
 ## Rules that must always hold
 1. Every basket is counted once, as landed, lost or still aboard.
@@ -45,10 +45,11 @@
 
 ### Ending a day early
 - At the pause, e ("end the day", listed after r) brings the evening at once, without asking. Anywhere else it does nothing.
-- The day ends at the moment of the pause, or if any canoes are crossing, when the last of them lands. Baskets that are landed or lost stay so, and those in a waiting canoe count as still aboard.
+- The day ends at the moment of the pause, or if any canoes are crossing, when the last of them lands, with the spills and coins that waiting would have brought. Baskets that are landed or lost stay so, and those in a waiting canoe count as still aboard.
+- While any canoe has been signaled and hasn't landed, even one that's past the bar, the pause says "Ending the day won't stop a canoe that's crossing." above its keys, in a try or a practice.
 - It's a finished try like any other. e ends a practice in the same way, and that still doesn't count.
 - Its verdict has "You left 4 baskets at sea." in place of "Night has fallen with 4 baskets still at sea.", even if it's dark by then. With none left at sea, the verdict is the usual one. Either way, the status line says only "The day is over."
-- Its look back ends where the try did, but the safe spells and the timeline run until dusk. A practice can take over from any moment of daylight that has a canoe waiting, even the last, and isn't cut short.
+- Its look back ends where the try did, but the safe spells and the timeline run until dusk. A practice can take over from any moment of daylight that has a canoe waiting, even the last, and isn't cut short. If the last crossing ended after dusk, no practice begins from those dark moments.
 
 ### Looking back
 - At any evening, l ("look back") opens a replay of the try just played, even when an earlier best stands. There, l returns to that evening, and q quits. Elsewhere l does nothing.
