@@ -92,6 +92,9 @@ pub fn Day.is_in_gap(self, boat: Canoe) -> Bool {
   boat.stage is :crossing(_) and boat.distance(@now) >= bar_inside
 }
 
+// Whether any canoe has been signaled and hasn't landed.
+pub inline fn Day.has_crossing(self) -> Bool { @canoes.any(boat => boat.stage is :crossing(_)) }
+
 // Why this canoe can't be signaled now, or none if it can.
 pub fn Day.refusal(self, index: Size) -> Refusal? {
   require index < @canoes.size
@@ -180,7 +183,7 @@ pub fn Day.end_early(edit self) {
     @canoes[i].landed >= old @canoes[i].landed and @canoes[i].lost >= old @canoes[i].lost
   }
 
-  while @canoes.any(boat => boat.stage is :crossing(_)) { @tick() }
+  while @has_crossing() { @tick() }
   @is_ended_early = true
 }
 

@@ -163,6 +163,10 @@ fn briefing(edit app: App) {
 
 fn paused(edit app: App) {
   dialog("Paused", () => {
+    if app.day.has_crossing() {
+      ui.text("Ending the day won't stop a canoe that's crossing.")
+    }
+
     if ui.is_pressed(:char('p'), help: "go on") or ui.is_pressed(:enter) { app.play() }
     if ui.is_pressed(:char('r'), help: "start the day again") { app.retry() }
     if ui.is_pressed(:char('e'), help: "end the day") { app.end_day() }

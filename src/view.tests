@@ -1094,3 +1094,47 @@ test "I match the lookout by signaling 0.75 seconds after her calls, and can bea
   screen.finish_in_order([(2, 4.75s), (3, 26.8s), (1, 36.5s)])
   screen.expect_whole(["You beat the old lookout!", "1 A gentle swell 19 0 0 180 176"])
 }
+
+const crossing_warning = "Ending the day won't stop a canoe that's crossing."
+
+test "the pause warns that e lets a crossing finish, and e still doesn't ask" {
+  var screen = Screen.seed_20()
+  screen.pause_at(27s, gannet_at(24s))
+  expect screen.dialog() == "{crossing_warning} p go on r start the day again e end the day q quit"
+  screen.press("e")
+  screen.expect_whole([
+    "The breakers took 2 baskets. The old lookout nods.",
+    "1 A gentle swell 16 2 0 160 172",
+  ])
+
+  expect screen.shows("Dusk in 116s") and not screen.shows(crossing_warning)
+}
+
+test "the warning lasts from a canoe's signal until it lands" {
+  // Tern is signaled at 1 s, is past the bar at 18 s, and lands at 21.4 s.
+  (time, is_crossing) = each(
+    (500ms, false),
+    (1s, true),
+    (1.5s, true),
+    (18s, true),
+    (21.35s, true),
+    (21.4s, false),
+    (25s, false),
+  )
+  var screen = Screen { app: App.new(20, 5), session: ui.Session.new((76, 20)) }
+  screen.pause_at(time, [1s])
+  keys = "p go on r start the day again e end the day q quit"
+  expect screen.dialog() == if is_crossing { "{crossing_warning} {keys}" } else { keys }
+  screen.press("e")
+  expect screen.dialog().contains("5 Sea fog 4 8 31 40 330") == (time >= 1s)
+}
+
+test "a practice's pause has the warning too, and fits whole with all of its keys" {
+  var screen = Screen.seed_20()
+  screen.press("\rpel")
+  screen.pause_at(2s, [500ms])
+  expect screen.shows("· Practice") and screen.shows(crossing_warning)
+  screen.expect_whole([
+    "{crossing_warning} p go on r start the day again e end the day n next day q quit",
+  ])
+}
