@@ -1,12 +1,4 @@
-import ./sea { Sea, Swell, Tide }
-
-const calm = Sea { swells: [], tide: Tide { high: 1200, low: 600 } }
-
-// Every crest breaks, and takes two baskets.
-const surf = Sea {
-  swells: [Swell { period: 40, height: 1000 }],
-  tide: Tide { high: 999, low: 999 },
-}
+import ./seas { calm, surf }
 
 fn Day.wait_until(edit self, tick: Int) {
   while @now < tick { @tick() }

@@ -1,9 +1,5 @@
 import ./sea { Swell, Tide }
-
-// Every crest is one meter tall.
-fn even_sea(limit: sea.Height) -> Sea {
-  Sea { swells: [Swell { period: 40, height: 1000 }], tide: Tide { high: limit, low: limit } }
-}
+import ./seas { even_sea, surf, two_swells }
 
 fn crossed(load: Load, waters: Sea, start: Int) -> Canoe {
   var boat = Canoe.new(load)
@@ -44,14 +40,9 @@ test "a canoe loses what the waves that meet it take" (
 }
 
 test "the model agrees at every start in a set and a lull" {
-  waters = Sea {
-    swells: [Swell { period: 40, height: 800 }, Swell { period: 44, height: 700 }],
-    tide: Tide { high: 1200, low: 600 },
-  }
-
   load = each(4, 12)
   for start in 1000..1440 {
-    expect crossed(load, waters, start).lost == lost_by_model(load, waters, start)
+    expect crossed(load, two_swells, start).lost == lost_by_model(load, two_swells, start)
   }
 }
 
@@ -62,7 +53,7 @@ test "waves that are just at the limit take nothing" {
 
 test "each breaker takes its toll once, and a taller one takes more" {
   // This canoe is on the bar from tick 123 to 292, and four crests overtake it there.
-  expect crossed(12, even_sea(999), 0).lost == 8
+  expect crossed(12, surf, 0).lost == 8
   expect crossed(12, even_sea(750), 0).lost == 12
 }
 

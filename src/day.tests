@@ -1,11 +1,4 @@
-import ./sea { Swell, Tide }
-
-const calm = Sea { swells: [], tide: Tide { high: 1000, low: 1000 } }
-
-const rough = Sea {
-  swells: [Swell { period: 40, height: 800 }, Swell { period: 44, height: 700 }],
-  tide: Tide { high: 1200, low: 600 },
-}
+import ./seas { calm, surf, two_swells }
 
 fn Day.wait(edit self, ticks: Int) {
   for _ in 0..ticks { @tick() }
@@ -55,8 +48,7 @@ test "at dusk a crossing finishes, and a waiting canoe keeps its catch" {
 }
 
 test "breakers still take their toll after dusk, and only what's landed is paid for" {
-  waters = Sea { swells: [Swell { period: 40, height: 1000 }], tide: Tide { high: 999, low: 999 } }
-  var today = Day.new(waters, [12, 3])
+  var today = Day.new(surf, [12, 3])
   today.wait(dusk - 40)
   today.signal(0)
   while not today.is_over() { today.tick() }
@@ -69,13 +61,13 @@ test "any signals leave the books balanced and the sea alone" (
   loads: [Load; 3],
   steps: List<(u8, Slot)>,
 ) {
-  var today = Day.new(rough, loads)
+  var today = Day.new(two_swells, loads)
   for (ticks, index) in steps.first_items(20) {
     today.wait(ticks)
     today.signal(index) catch _ {}
     tally = today.tally()
     expect tally.landed + tally.lost + tally.aboard == loads[0] + loads[1] + loads[2]
-    expect today.sea == rough and today.canoes.count(boat => today.is_in_gap(boat)) <= 1
+    expect today.sea == two_swells and today.canoes.count(boat => today.is_in_gap(boat)) <= 1
   }
 }
 
@@ -91,7 +83,7 @@ test "a moment is shown before the signal that was given in it" {
 }
 
 test "every moment of a day comes back as it was" (loads: [Load; 3], steps: [(u8, Slot); 6]) {
-  var today = Day.new(rough, loads)
+  var today = Day.new(two_swells, loads)
   var moments: List<Day> = [today]
   for (ticks, index) in steps {
     today.signal(index) catch _ {}
@@ -131,7 +123,7 @@ test "ending the day comes to the same as giving no more signals" (
   steps: [(Slot, u8); 4],
   is_near_dusk: Bool,
 ) {
-  var today = Day.new(rough, loads)
+  var today = Day.new(two_swells, loads)
   if is_near_dusk { today.wait(dusk - 300) }
   for (index, ticks) in steps {
     today.signal(index) catch _ {}

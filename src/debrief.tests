@@ -1,5 +1,5 @@
 import ./day { Day }
-import ./sea { Sea, Tide }
+import ./seas { calm }
 import ./tries { played }
 
 fn advice_for(tried: Day, index: Size) -> Text {
@@ -28,7 +28,7 @@ test "a dry signal before the first spell was well timed" {
 
 test "the coins that were missed go by the price on landing" {
   // Four baskets take 216 ticks, and the price drops at tick 800.
-  var today = Day.new(Sea { swells: [], tide: Tide { high: 0, low: 0 } }, [4])
+  var today = Day.new(calm, [4])
   for _ in 0..700 { today.tick() }
   today.signal(0)
   while not today.is_over() { today.tick() }

@@ -1,10 +1,8 @@
-import ./sea { Swell, Tide }
-
-const swells: List<Swell> = [Swell { period: 40, height: 800 }, Swell { period: 44, height: 700 }]
-const waters = Sea { swells, tide: Tide { high: 1200, low: 600 } }
+import ./sea { Tide }
+import ./seas { two_swells }
 
 test "a signal within a moment of her call loses nothing" {
-  var today = Day.new(waters, [each(4, 12)]), calls_made = 0
+  var today = Day.new(two_swells, [each(4, 12)]), calls_made = 0
   while today.now < 440 {
     if calls(today, 0) {
       var obeyed = copy today
@@ -22,14 +20,14 @@ test "a signal within a moment of her call loses nothing" {
 }
 
 test "she lands everything, heaviest first" {
-  played = play(Day.new(waters, [4, 9, 6]))
+  played = play(Day.new(two_swells, [4, 9, 6]))
   expect played.tally().landed == 19
   by_arrival = played.canoes.sorted_by(boat => if boat.stage is :home(at) { at } else { 0 })
   expect by_arrival.map(boat => boat.load) == [9, 6, 4]
 }
 
 test "she signals nobody into a sea with no lull" {
-  played = play(Day.new(Sea { swells, tide: Tide { high: 0, low: 0 } }, [9]))
+  played = play(Day.new(Sea { ..two_swells, tide: Tide { high: 0, low: 0 } }, [9]))
   expect played.now == dusk and played.tally() == day.Tally { aboard: 9 }
 }
 
@@ -43,7 +41,7 @@ fn would_land_all(take today: Day) -> Bool {
 test "she calls exactly when a signal would be safe for the next 0.75 seconds" {
   // The second stretch ends in a lull that dusk cuts short.
   (from, to) = each((0, 440), (dusk - 440, dusk + 5))
-  var today = Day.new(Sea { swells, tide: Tide { high: 1450, low: 1400 } }, [each(3, 12)])
+  var today = Day.new(Sea { ..two_swells, tide: Tide { high: 1450, low: 1400 } }, [each(3, 12)])
   var called = List<Bool>(), safe = List<Bool>()
   while today.now < to + 15 {
     if today.now >= from {

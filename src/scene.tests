@@ -1,24 +1,20 @@
 import ./pictures { Picture }
-import ./sea { Swell, Tide }
+import ./sea { Tide }
+import ./seas { calm, two_swells }
 import ./season
-
-const waters = Sea {
-  swells: [Swell { period: 40, height: 800 }, Swell { period: 44, height: 700 }],
-  tide: Tide { high: 1200, low: 600 },
-}
 
 test "white water is drawn exactly when a wave is breaking" {
   for now in 0..440 by 3 {
     var frame = Frame.new((80, 12))
-    draw_sea(edit frame, waters, now)
+    draw_sea(edit frame, two_swells, now)
     is_breaking =
-      List.filled_by(200, distance => waters.breaker(distance, now)).any(it => it is not none)
+      List.filled_by(200, distance => two_swells.breaker(distance, now)).any(it => it is not none)
     expect frame.text().contains("▓") == is_breaking
   }
 }
 
 test "a canoe that loses catch is drawn in white water" {
-  var today = Day.new(waters, [12]), spills = 0
+  var today = Day.new(two_swells, [12]), spills = 0
   for _ in 0..250 { today.tick() }
   today.signal(0)
   while not today.is_over() {
@@ -38,7 +34,7 @@ test "a canoe that loses catch is drawn in white water" {
 
 test "a dashed line over the open water shows how tall a wave can be" {
   var frame = Frame.new((80, 12))
-  draw_sea(edit frame, Sea { ..waters, swells: [] }, 0)
+  draw_sea(edit frame, calm, 0)
 
   // The limit is 3.9 m up a picture of 6 m, which is six eighths of the way up row 4.
   expect frame.text().lines().find_where(line => line.starts_with("- - -")) == 4
@@ -127,7 +123,7 @@ fn Picture.distances_with(self, glyphs: Str) -> List<Int> {
 }
 
 test "the sandbar is drawn where waves break" {
-  picture = picture_of(Day.new(waters, []), to_scale)
+  picture = picture_of(Day.new(two_swells, []), to_scale)
   bar_top = picture.row_with(170 - 30, "▒") else panic("there's no bar")
   for distance in 12..=170 {
     expect (picture.row_with(170 - distance, "▒") == bar_top) == (18 <= distance <= 42)
@@ -135,23 +131,23 @@ test "the sandbar is drawn where waves break" {
 }
 
 test "the beach is dry, even at high tide" {
-  picture = picture_of(Day.new(waters, []), to_scale)
+  picture = picture_of(Day.new(two_swells, []), to_scale)
   for distance in -15..=-3 { expect picture.level(170 - distance, paint.water) is none }
 }
 
 test "white water starts at the crest that's breaking, and trails behind it on the bar" {
-  var today = Day.new(waters, [])
+  var today = Day.new(two_swells, [])
   for _ in 0..100 {
     var white = List<Int>()
     for crest in 18..=42 {
-      if waters.breaker(crest, today.now) is none { continue }
+      if two_swells.breaker(crest, today.now) is none { continue }
       for distance in reverse crest..min(crest + 8, 43) { white.push(distance) }
     }
 
     picture = picture_of(today, to_scale)
     expect picture.distances_with("▓") == white
     for distance in white {
-      level = picture.level_for(today, waters.height(distance, today.now))
+      level = picture.level_for(today, two_swells.height(distance, today.now))
       expect picture.row_with(170 - distance, "▓") == picture.rows - level.ceil_div(8)
     }
 
@@ -160,7 +156,7 @@ test "white water starts at the crest that's breaking, and trails behind it on t
 }
 
 test "a canoe is drawn where it is, riding the water that's there" {
-  var today = Day.new(waters, [12])
+  var today = Day.new(two_swells, [12])
   for _ in 0..165 { today.tick() }
   while not today.is_over() {
     if today.now == 180 { today.signal(0) }
@@ -171,7 +167,7 @@ test "a canoe is drawn where it is, riding the water that's there" {
       expect picture.distances_with("1") == [distance]
 
       // The hull sits three eighths of a row above the surface.
-      hull = picture.level_for(today, waters.height(distance, today.now)) + 3
+      hull = picture.level_for(today, two_swells.height(distance, today.now)) + 3
       expect picture.row_with(170 - distance, "1") == picture.rows - hull.ceil_div(8)
     }
 
@@ -180,7 +176,7 @@ test "a canoe is drawn where it is, riding the water that's there" {
 }
 
 test "as many baskets float away as were lost" {
-  var today = Day.new(Sea { ..waters, tide: Tide { high: 600, low: 600 } }, [12])
+  var today = Day.new(Sea { ..two_swells, tide: Tide { high: 600, low: 600 } }, [12])
   for _ in 0..250 { today.tick() }
   today.signal(0)
   while not today.is_over() {

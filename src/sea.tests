@@ -1,9 +1,5 @@
 import math { tau }
-
-const two_swells = Sea {
-  swells: [Swell { period: 40, height: 800 }, Swell { period: 44, height: 700 }],
-  tide: Tide { high: 1200, low: 600 },
-}
+import ./seas { calm, two_swells }
 
 fn highest(sea: Sea, from: Int, to: Int) -> Int {
   List.filled_by(to - from, tick => sea.height(0, from + tick)).max() else panic("no ticks")
@@ -63,4 +59,4 @@ test "a big wave breaks all the way across the bar, and nowhere else" {
   }
 }
 
-test "a flat sea has no crests" { expect not Sea { ..two_swells, swells: [] }.is_crest(30, 0) }
+test "a flat sea has no crests" { expect not calm.is_crest(30, 0) }

@@ -1,5 +1,5 @@
 import ./canoe { Load }
-import ./sea { Sea, Swell, Tide }
+import ./seas { calm, two_swells }
 import ./tries { played, ticks }
 
 fn spell(first: Duration, last: Duration) -> Spell {
@@ -32,7 +32,7 @@ test "a run of twelve safe moments is too short" {
 
 test "a spell needs 16 moments between the turn's start and dusk" {
   moments: Size = each(0, 15, 16, 17)
-  var today = Day.new(Sea { swells: [], tide: Tide { high: 0, low: 0 } }, [5, 5])
+  var today = Day.new(calm, [5, 5])
 
   // The first canoe takes 172 ticks to clear the gap.
   while today.now < dusk - moments - 172 { today.tick() }
@@ -78,8 +78,7 @@ test "the spells are where a real signal, after the same earlier ones, lands eve
   index: Slot,
 ) {
   set_time_limit(120s)
-  swells: List<Swell> = [Swell { period: 40, height: 800 }, Swell { period: 44, height: 700 }]
-  var today = Day.new(Sea { swells, tide: Tide { high: 1200, low: 600 } }, loads)
+  var today = Day.new(two_swells, loads)
   var before_its_turn = copy today
   for (wait, signaled) in steps {
     for _ in 0..4 * Int(wait) { today.tick() }

@@ -1,22 +1,17 @@
 import ./pictures { Picture }
-import ./sea { Swell, Tide }
+import ./seas { two_swells }
 import ./season
-
-const waters = Sea {
-  swells: [Swell { period: 40, height: 800 }, Swell { period: 44, height: 700 }],
-  tide: Tide { high: 1200, low: 600 },
-}
 
 fn titles(now: Int) -> Text {
   var frame = Frame.new((80, 6))
-  draw(edit frame, waters, now, :clear)
+  draw(edit frame, two_swells, now, :clear)
   frame.text().lines()[0]
 }
 
 test "a float warns of a wave as long before the bar as its title says" {
   // The tallest crest of a set, 1.49 m, reaches the bar at this tick.
   arrives = 450 + 440 - bar_outside
-  expect waters.breaker(bar_outside, arrives) is not none
+  expect two_swells.breaker(bar_outside, arrives) is not none
   lead = each(13, 10, 7)
   expect titles(arrives - lead * 20).words().list().join(" ").contains("{lead}s out 1.5!")
 }
@@ -24,7 +19,7 @@ test "a float warns of a wave as long before the bar as its title says" {
 test "no float warns of a lull" { expect not titles(440).contains("!") }
 
 test "the log has the last set and lull, newest first" {
-  crests = latest_crests(waters, bar_outside, 10 - bar_outside, 11)
+  crests = latest_crests(two_swells, bar_outside, 10 - bar_outside, 11)
   expect crests.map(crest => (crest.height + 50) / 100) == [15, 15, 13, 10, 7, 3, 1, 5, 9, 12, 14]
   expect crests.map(crest => if crest.breaks { "x" } else { "." }).join("") == "xxx.......x"
 }
@@ -148,7 +143,7 @@ test "no day's tallest wave is cut off" {
 test "in fog, the floats' windows are the same whatever the sea is doing" {
   size = each(sizes)
   for now in all_day.first_items(8) {
-    one = picture_of(waters, now, size, :foggy)
+    one = picture_of(two_swells, now, size, :foggy)
     other = picture_of(dealt_sea(5), now, size, :foggy)
     floats_width = 3 * (size.0 * 3 / 16)
     expect one.strip(0, floats_width) == other.strip(0, floats_width) and one != other
