@@ -1,8 +1,10 @@
+import ./tries { wait_for_evening }
+
 // Signals the first canoe at once, leaves the rest, and waits for the evening.
 fn App.play_carelessly(edit self) {
   @play()
   @signal()
-  while @phase is :playing { @tick() }
+  wait_for_evening(edit self)
 }
 
 test "the season's results have each day once, however often it was tried" {

@@ -1,8 +1,6 @@
+import ./pictures { squeezed }
 import ./seas { calm, surf }
-
-fn Day.wait_until(edit self, tick: Int) {
-  while @now < tick { @tick() }
-}
+import ./tries { wait_until }
 
 // The header and the cards in the narrowest window, with one space between words.
 fn shown(today: Day) -> List<Text> {
@@ -12,7 +10,7 @@ fn shown(today: Day) -> List<Text> {
     fleet(today, none)
   })
 
-  frame.text().lines().map(line => line.words().list().join(" "))
+  frame.text().lines().map(squeezed)
 }
 
 test "a card's time on the bar is the time that the canoe then spends there" {
@@ -32,11 +30,11 @@ test "a card follows its canoe's baskets home" {
   var today = Day.new(surf, [12, 3])
   expect shown(today)[1..] == ["1 Tern 2 Petrel", "●●●●●●●●●●●● ●●●", "on bar 6-15s on bar 2-7s"]
   today.signal(0)
-  today.wait_until(160)
+  wait_until(edit today, 160)
   expect shown(today)[2..] == ["●●●●●●●●●●×× ●●●", "committed on bar 2-7s"]
-  today.wait_until(293)
+  wait_until(edit today, 293)
   expect shown(today)[2..] == ["●●●●×××××××× ●●●", "past the bar on bar 2-7s"]
-  today.wait_until(408)
+  wait_until(edit today, 408)
   expect shown(today)[2..] == ["●●●●×××××××× ●●●", "40 coins on bar 2-7s"]
 }
 
@@ -51,7 +49,7 @@ test "the header follows the market, the tide and the light" {
     (3000, "Market 3 a basket Waves over 0.60 m break Dark"),
     (3300, "Market 3 a basket Waves over 0.60 m break Dark"),
   ] {
-    today.wait_until(tick)
+    wait_until(edit today, tick)
     expect shown(today)[0] == header
   }
 }
@@ -92,9 +90,9 @@ test "a spill is shown over a landing, whichever canoe is first" {
   first: Size = each(0, 1)
   var today = Day.new(surf, [12, 12])
   today.signal(first)
-  today.wait_until(293)
+  wait_until(edit today, 293)
   today.signal(1 - first)
-  today.wait_until(408)
+  wait_until(edit today, 408)
   expect today.status_until(468, none) == [
     (408, "{names[first]} lands 4 baskets for 40 coins."),
     (453, "A breaker catches {names[1 - first]}! 2 baskets overboard."),

@@ -1,27 +1,24 @@
 import ./seas { calm, surf, two_swells }
-
-fn Day.wait(edit self, ticks: Int) {
-  for _ in 0..ticks { @tick() }
-}
+import ./tries { Slot, play_out, wait }
 
 test "each catch sells at the price when it lands" {
   var today = Day.new(calm, [4, 10])
   today.signal(0)
-  today.wait(800)
+  wait(edit today, 800)
   expect today.tally() == Tally { landed: 4, aboard: 10, coins: 40 } and not today.is_over()
 
   // The price is 9 at the signal, and 8 by the time that the canoe is home.
   today.signal(1)
-  today.wait(360)
+  wait(edit today, 360)
   expect today.tally() == Tally { landed: 14, coins: 120 } and today.is_over()
 }
 
 test "a catch that lands a tick before the price drops gets the higher price" {
   (lands_at, coins) = each((799, 40), (800, 36))
   var today = Day.new(calm, [4])
-  today.wait(lands_at - 216)
+  wait(edit today, lands_at - 216)
   today.signal(0)
-  today.wait(216)
+  wait(edit today, 216)
   expect today.canoes[0].stage == :home(lands_at) and today.tally().coins == coins
 }
 
@@ -29,33 +26,31 @@ test "the gap takes one canoe at a time" {
   var today = Day.new(calm, [5, 5])
   today.signal(0)
   expect today.signal(0) fails :already_signaled
-  today.wait(171)
+  wait(edit today, 171)
   expect today.signal(1) fails :gap_in_use
-  today.wait(1)
+  wait(edit today, 1)
   today.signal(1)
   expect today.canoes.map(boat => boat.distance(today.now)) == [17, 60]
 }
 
 test "at dusk a crossing finishes, and a waiting canoe keeps its catch" {
   var today = Day.new(calm, [5, 7])
-  today.wait(dusk - 1)
+  wait(edit today, dusk - 1)
   today.signal(0)
-  today.wait(239)
+  wait(edit today, 239)
   expect today.signal(1) fails :too_dark
   expect not today.is_over()
-  today.wait(1)
+  wait(edit today, 1)
   expect today.is_over() and today.tally() == Tally { landed: 5, aboard: 7, coins: 15 }
 }
 
 test "breakers still take their toll after dusk, and only what's landed is paid for" {
   var today = Day.new(surf, [12, 3])
-  today.wait(dusk - 40)
+  wait(edit today, dusk - 40)
   today.signal(0)
-  while not today.is_over() { today.tick() }
+  play_out(edit today)
   expect today.tally() == Tally { landed: 4, lost: 8, aboard: 3, coins: 12 }
 }
-
-type Slot = Int where 0 <= it <= 2
 
 test "any signals leave the books balanced and the sea alone" (
   loads: [Load; 3],
@@ -63,7 +58,7 @@ test "any signals leave the books balanced and the sea alone" (
 ) {
   var today = Day.new(two_swells, loads)
   for (ticks, index) in steps.first_items(20) {
-    today.wait(ticks)
+    wait(edit today, ticks)
     today.signal(index) catch _ {}
     tally = today.tally()
     expect tally.landed + tally.lost + tally.aboard == loads[0] + loads[1] + loads[2]
@@ -73,9 +68,9 @@ test "any signals leave the books balanced and the sea alone" (
 
 test "a moment is shown before the signal that was given in it" {
   var today = Day.new(calm, [4, 10])
-  today.wait(30)
+  wait(edit today, 30)
   today.signal(1)
-  today.wait(400)
+  wait(edit today, 400)
   expect today.as_at(0) == Day.new(calm, [4, 10])
   expect today.as_at(30).canoes[1] == Canoe.new(10)
   expect today.as_at(31).canoes[1].stage == :crossing(30)
@@ -99,7 +94,7 @@ test "every moment of a day comes back as it was" (loads: [Load; 3], steps: [(u8
 test "a day that's ended early stops where it is, and takes no more signals" {
   var today = Day.new(calm, [4, 10])
   today.signal(0)
-  today.wait(300)
+  wait(edit today, 300)
   before = copy today
   today.end_early()
   expect today.is_over() and today.now == 300
@@ -111,7 +106,7 @@ test "a day that's ended early stops where it is, and takes no more signals" {
 test "ending the day lets every crossing finish on time" {
   var today = Day.new(calm, [12, 3, 5])
   today.signal(0)
-  today.wait(293)
+  wait(edit today, 293)
   today.signal(1)
   today.end_early()
   expect today.canoes.map(boat => boat.stage) == [:home(408), :home(485), :waiting]
@@ -124,14 +119,14 @@ test "ending the day comes to the same as giving no more signals" (
   is_near_dusk: Bool,
 ) {
   var today = Day.new(two_swells, loads)
-  if is_near_dusk { today.wait(dusk - 300) }
+  if is_near_dusk { wait(edit today, dusk - 300) }
   for (index, ticks) in steps {
     today.signal(index) catch _ {}
-    today.wait(ticks)
+    wait(edit today, ticks)
 
     var ended = copy today, waited = copy today
     ended.end_early()
-    while not waited.is_over() { waited.tick() }
+    play_out(edit waited)
     expect ended.canoes == waited.canoes and ended.tally().coins >= today.tally().coins
   }
 }

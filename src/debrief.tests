@@ -1,6 +1,6 @@
 import ./day { Day }
 import ./seas { calm }
-import ./tries { played }
+import ./tries { play_out, played, wait }
 
 fn advice_for(tried: Day, index: Size) -> Text {
   advice(tried.canoes[index], spells.find(tried, index))
@@ -29,9 +29,9 @@ test "a dry signal before the first spell was well timed" {
 test "the coins that were missed go by the price on landing" {
   // Four baskets take 216 ticks, and the price drops at tick 800.
   var today = Day.new(calm, [4])
-  for _ in 0..700 { today.tick() }
+  wait(edit today, 700)
   today.signal(0)
-  while not today.is_over() { today.tick() }
+  play_out(edit today)
   (first, line) =
     each((583, "A signal at 29.15 s would have made 4 more coins."), (584, "Well timed."))
   expect advice(today.canoes[0], [Spell { first, last: 720 }]) == line

@@ -1,14 +1,15 @@
 import ./sea { Tide }
 import ./seas { two_swells }
+import ./tries { play_out, wait, would_land_all }
 
 test "a signal within a moment of her call loses nothing" {
   var today = Day.new(two_swells, [each(4, 12)]), calls_made = 0
   while today.now < 440 {
     if calls(today, 0) {
       var obeyed = copy today
-      for _ in 0..(today.now % (reaction_ticks + 1)) { obeyed.tick() }
+      wait(edit obeyed, today.now % (reaction_ticks + 1))
       obeyed.signal(0)
-      while not obeyed.is_over() { obeyed.tick() }
+      play_out(edit obeyed)
       expect obeyed.tally().lost == 0
       calls_made += 1
     }
@@ -31,13 +32,6 @@ test "she signals nobody into a sea with no lull" {
   expect played.now == dusk and played.tally() == day.Tally { aboard: 9 }
 }
 
-// Whether a player who signals the first canoe now lands all of it.
-fn would_land_all(take today: Day) -> Bool {
-  today.signal(0) catch _ { return false }
-  while not today.is_over() { today.tick() }
-  today.tally().landed == today.canoes[0].load
-}
-
 test "she calls exactly when a signal would be safe for the next 0.75 seconds" {
   // The second stretch ends in a lull that dusk cuts short.
   (from, to) = each((0, 440), (dusk - 440, dusk + 5))
@@ -46,7 +40,7 @@ test "she calls exactly when a signal would be safe for the next 0.75 seconds" {
   while today.now < to + 15 {
     if today.now >= from {
       called.push(calls(today, 0))
-      safe.push(would_land_all(today))
+      safe.push(would_land_all(today, 0))
     }
 
     today.tick()

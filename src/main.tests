@@ -4,7 +4,8 @@ import system { FakeEnv, FakeLog, FakeStdin, FakeStdout }
 import tasks
 import unix { FakeTerminal }
 import extra/tui
-import ./pictures
+import ./pictures { squeezed }
+import ./tries { wait_for_evening }
 
 with Env = FakeEnv.new(),
   Log = FakeLog.new(),
@@ -47,7 +48,7 @@ test "quitting in the middle of a day counts the baskets still aboard" {
   expect main() == 0
 
   aboard = season.deal(1, 2).day.tally().aboard
-  rows = Stdout.out.utf8_lossy().lines().map(line => line.words().list().join(" "))
+  rows = Stdout.out.utf8_lossy().lines().map(squeezed)
   expect rows.any(row => row.ends_with("seed 1"))
   expect rows.any(row => row.starts_with("2 Full nets 0 0 {aboard} 0 "))
 }
@@ -125,7 +126,7 @@ test "a replay waits for a terminal that has stalled, too" {
   run_as_written()
   var app = App.new(8, 1)
   app.play()
-  while app.phase is :playing { app.tick() }
+  wait_for_evening(edit app)
   Stdin.after(1s, "l ")
   Stdin.after(13s, "q")
   run_slowly(edit app, [SlowSpell { from: 2s, to: 12s, lag: 10s }])
@@ -182,7 +183,7 @@ fn type_try(start: Duration, signals: [Duration]) {
 fn printed_rows() -> List<Text> {
   output = Stdout.out.utf8_lossy()
   (_, some(printed)) = output.cut_text("Breakers, seed 20\n") else panic("no seed was printed")
-  printed.lines()[1..].map(line => line.words().list().join(" "))
+  printed.lines()[1..].map(squeezed)
 }
 
 type Exit = quit | ctrl_c | terminate | hang_up

@@ -3,6 +3,7 @@ import ./pictures { Cell, Picture }
 import ./scene
 import ./season
 import ./spyglass
+import ./tries { wait }
 
 type Thing = sky | water | sand | white_water | fog
 
@@ -44,7 +45,7 @@ test "sky, water, sand, white water and fog never look alike, on any terminal" (
 ) {
   set_time_limit(120s)
   var today = season.deal(seed, number).day
-  for _ in 0..moment % 3000 { today.tick() }
+  wait(edit today, moment % 3000)
   frame = both_pictures(today, (76 + extra.0 % 40, 15 + extra.1 % 16), season.plan(number).sight)
   drawn = pictures.read_back(frame)
   for palette in pictures.palettes {
@@ -75,7 +76,7 @@ test "a float whose wave will break looks different, on any terminal" {
     window = pictures.on_terminal(both_pictures(today, (80, 18), :clear), palette).strip(0, 14)
     row = window.row_with(7, "▲") else panic("the float is hidden")
     floats.push_unique((window.line(0).ends_with("!"), window.cells[row][7]))
-    for _ in 0..50 { today.tick() }
+    wait(edit today, 50)
   }
 
   // Its reading has a "!", and if there are colors, the float has one of its own.

@@ -3,6 +3,9 @@
 import colors { ColorSupport }
 import extra/tui { Color, Frame, Style }
 
+// The text on one line, with one space between its words.
+pub fn squeezed(text: Str) -> Text { text.words().list().join(" ") }
+
 pub data Cell { glyph: Char, style: Style = Style {} }
 
 pub data Picture { columns: Size, rows: Size, cells: List<List<Cell>> }

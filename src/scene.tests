@@ -2,6 +2,7 @@ import ./pictures { Picture }
 import ./sea { Tide }
 import ./seas { calm, two_swells }
 import ./season
+import ./tries { wait }
 
 test "white water is drawn exactly when a wave is breaking" {
   for now in 0..440 by 3 {
@@ -15,7 +16,7 @@ test "white water is drawn exactly when a wave is breaking" {
 
 test "a canoe that loses catch is drawn in white water" {
   var today = Day.new(two_swells, [12]), spills = 0
-  for _ in 0..250 { today.tick() }
+  wait(edit today, 250)
   today.signal(0)
   while not today.is_over() {
     today.tick()
@@ -157,7 +158,7 @@ test "white water starts at the crest that's breaking, and trails behind it on t
 
 test "a canoe is drawn where it is, riding the water that's there" {
   var today = Day.new(two_swells, [12])
-  for _ in 0..165 { today.tick() }
+  wait(edit today, 165)
   while not today.is_over() {
     if today.now == 180 { today.signal(0) }
     boat = today.canoes[0]
@@ -177,7 +178,7 @@ test "a canoe is drawn where it is, riding the water that's there" {
 
 test "as many baskets float away as were lost" {
   var today = Day.new(Sea { ..two_swells, tide: Tide { high: 600, low: 600 } }, [12])
-  for _ in 0..250 { today.tick() }
+  wait(edit today, 250)
   today.signal(0)
   while not today.is_over() {
     before = today.tally().lost

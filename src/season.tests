@@ -1,3 +1,5 @@
+import ./tries { play_out, wait }
+
 // Signals each canoe as soon as the gap is free, without a look at the sea.
 fn play_blindly(take today: Day) -> day.Tally {
   while not today.is_over() {
@@ -83,11 +85,11 @@ fn follow_calls(take today: Day, lateness: [Lateness; 5], takes_last_of_tie: Boo
       today.tick()
     }
 
-    for _ in 0..lateness[turn] { today.tick() }
+    wait(edit today, lateness[turn])
     today.signal(index) catch _ { panic("a signal was refused after her call") }
   }
 
-  while not today.is_over() { today.tick() }
+  play_out(edit today)
   today.tally()
 }
 

@@ -1,6 +1,6 @@
 import ./canoe { Load }
 import ./seas { calm, two_swells }
-import ./tries { played, ticks }
+import ./tries { Slot, play_out, played, ticks, wait, wait_until, would_land_all }
 
 fn spell(first: Duration, last: Duration) -> Spell {
   Spell { first: ticks(first), last: ticks(last) }
@@ -35,7 +35,7 @@ test "a spell needs 16 moments between the turn's start and dusk" {
   var today = Day.new(calm, [5, 5])
 
   // The first canoe takes 172 ticks to clear the gap.
-  while today.now < dusk - moments - 172 { today.tick() }
+  wait_until(edit today, dusk - moments - 172)
   today.signal(0)
   expect find(today, 0) == [Spell { first: 0, last: 2999 }]
   expect find(today, 1)
@@ -46,13 +46,6 @@ test "the nearest spell is the earlier one on a tie" {
   both = [Spell { first: 10, last: 30 }, Spell { first: 50, last: 90 }]
   expect [0, 40, 41, 200].map(moment => nearest(both, moment)?.first) == [10, 10, 50, 50]
   expect nearest([], 5) is none
-}
-
-// Whether the canoe can be signaled now, and then lands everything.
-fn would_land_all(take today: Day, index: Size) -> Bool {
-  today.signal(index) catch _ { return false }
-  while today.canoes[index].stage is :crossing(_) { today.tick() }
-  today.canoes[index].lost == 0
 }
 
 // A slow model, which really gives the signal at every moment from now until dusk.
@@ -70,8 +63,6 @@ fn spells_by_trying(take today: Day, index: Size) -> List<Spell> {
   runs.filter(run => run.last - run.first + 1 >= 16)
 }
 
-type Slot = Int where 0 <= it <= 2
-
 test "the spells are where a real signal, after the same earlier ones, lands everything" (
   loads: [Load; 3],
   steps: [(u8, Slot); 3],
@@ -80,12 +71,12 @@ test "the spells are where a real signal, after the same earlier ones, lands eve
   set_time_limit(120s)
   var today = Day.new(two_swells, loads)
   var before_its_turn = copy today
-  for (wait, signaled) in steps {
-    for _ in 0..4 * Int(wait) { today.tick() }
+  for (delay, signaled) in steps {
+    wait(edit today, 4 * Int(delay))
     today.signal(signaled) catch _ { continue }
     if today.canoes[index].stage is :waiting { before_its_turn = today }
   }
 
-  while not today.is_over() { today.tick() }
+  play_out(edit today)
   expect find(today, index) == spells_by_trying(before_its_turn, index)
 }

@@ -1,4 +1,4 @@
-import ./pictures { Picture }
+import ./pictures { Picture, squeezed }
 import ./seas { two_swells }
 import ./season
 
@@ -13,7 +13,7 @@ test "a float warns of a wave as long before the bar as its title says" {
   arrives = 450 + 440 - bar_outside
   expect two_swells.breaker(bar_outside, arrives) is not none
   lead = each(13, 10, 7)
-  expect titles(arrives - lead * 20).words().list().join(" ").contains("{lead}s out 1.5!")
+  expect squeezed(titles(arrives - lead * 20)).contains("{lead}s out 1.5!")
 }
 
 test "no float warns of a lull" { expect not titles(440).contains("!") }

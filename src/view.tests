@@ -2,7 +2,7 @@
 import extra/tui { Frame }
 import ./canoe
 import ./lookout
-import ./pictures
+import ./pictures { squeezed }
 
 type Screen { app: App, session: ui.Session }
 
@@ -332,7 +332,7 @@ fn gannet_at(time: Duration) -> [Duration; 3] { [500ms, 12s, time] }
 fn Screen.dialog(edit self) -> Text {
   text = @text()
   insides = text.lines().filter_map(line => line.split_text("│").get(1))
-  insides.join(" ").words().list().join(" ")
+  squeezed(insides.join(" "))
 }
 
 test "the briefing gives my best once I've finished the day" {
@@ -444,7 +444,7 @@ test "every dialog fits whole in the smallest window, all through a season" {
 
     // The longest evening has a verdict of two lines, and a best that stands.
     screen.finish([])
-    ledger = report.ledger(screen.app.outcomes()).join(" ").words().list().join(" ")
+    ledger = squeezed(report.ledger(screen.app.outcomes()).join(" "))
     screen.expect_whole([
       "Night has fallen",
       "muttering.",
