@@ -1,75 +1,49 @@
-// A Session runs the view with no terminal.
 import extra/tui { Frame }
 import ./canoe
-import ./lookout
 import ./pictures { squeezed }
-
-type Screen { app: App, session: ui.Session }
-
-// A day that has just begun.
-fn Screen.new(number: season.DayNumber = 1, seed: Int = 1) -> Screen {
-  var screen = Screen { app: App.new(seed, number), session: ui.Session.new((80, 24)) }
-  screen.press("\r")
-  screen
-}
-
-fn Screen.frame(edit self) -> Frame {
-  edit app = @app
-  @session.render((edit provider) => with ui.View = edit provider { show(edit app) })
-}
-
-fn Screen.text(edit self) -> Text { @frame().text() }
-
-fn Screen.wait(edit self, ticks: Int) {
-  for _ in 0..ticks {
-    @session.advance(tick)
-    _ = @text()
-  }
-}
-
-fn Screen.press(edit self, keys: Str) {
-  @session.send_keys(keys)
-  _ = @text()
-}
-
-const left = "\x1b[D"
-const right = "\x1b[C"
+import ./screens { Screen, gannet_at, left, looking_back, right, usual_window, without_gannet }
+import ./tries
 
 test "the waves move by themselves" {
-  var screen = Screen.new()
+  var screen = Screen.new(seed: 1, size: usual_window)
+  screen.press("\r")
   before = screen.text()
   screen.wait(10)
   expect screen.app.day.now == 10 and screen.text() != before
 }
 
 test "a second on a card or a float is a real second" {
-  var screen = Screen.new()
+  var screen = Screen.new(seed: 1, size: usual_window)
+  screen.press("\r")
   for _ in 0..300 {
     screen.session.advance(10ms)
     _ = screen.text()
   }
 
-  expect screen.app.day.now == 60 and screen.text().contains("Dusk in 147s")
+  expect screen.app.day.now == 60 and screen.shows("Dusk in 147s")
 }
 
 test "a timer that's late doesn't jump the game ahead" {
-  var screen = Screen.new()
+  var screen = Screen.new(seed: 1, size: usual_window)
+  screen.press("\r")
   screen.session.advance(5s)
   _ = screen.text()
   expect screen.app.day.now == 1
 }
 
 test "Space signals the chosen canoe, and a press while the gap is in use is forgotten" {
-  var screen = Screen.new()
+  var screen = Screen.new(seed: 1, size: usual_window)
+  screen.press("\r")
   screen.press("2  ")
-  expect screen.text().contains("Gannet must wait")
+  expect screen.shows("Gannet must wait")
   screen.wait(canoe.ticks_to(screen.app.day.canoes[1].load, 0))
   expect screen.app.day.canoes.map(boat => boat.stage is :waiting) == [true, false, true]
-  expect screen.text().contains("Petrel lands")
+  expect screen.shows("Petrel lands")
 }
 
 test "the choice skips canoes that have gone, and wraps around" {
-  var screen = Screen.new()
+  var screen = Screen.new(seed: 1, size: usual_window)
+  screen.press("\r")
   screen.press("2 2")
   expect screen.app.chosen == 2
   screen.press(left)
@@ -78,49 +52,36 @@ test "the choice skips canoes that have gone, and wraps around" {
   expect screen.app.chosen == 0
 }
 
-// Plays to the evening with the lookout's own signals, typed as keys.
-fn Screen.play_well(edit self) {
-  while @app.phase is :playing {
-    next = @app.day.canoes.find_max_by(boat => if boat.stage is :waiting { boat.load } else { 0 })
-    if next is some(index) and lookout.calls(@app.day, index) {
-      @wait(15)
-      @press("{index + 1} ")
-    }
-
-    @wait(1)
-  }
-}
-
 test "a day played well matches the lookout, and Enter brings the next" {
   set_time_limit(120s)
-  var screen = Screen.new()
+  var screen = Screen.new(seed: 1, size: usual_window)
   screen.play_well()
-  expect screen.text().contains("Every basket is on the beach")
+  expect screen.shows("Every basket is on the beach")
   expect screen.app.day.tally().coins == screen.app.par
 
   // A late signal mustn't close the report.
   screen.press(" ")
   expect screen.app.phase is :evening
   screen.press("\r")
-  expect screen.text().contains("Full nets") and screen.app.outcomes().size == 1
+  expect screen.shows("Full nets") and screen.app.outcomes().size == 1
 }
 
 test "the score in the briefing can be matched from the keyboard, on any day" {
   set_time_limit(120s)
-  var screen = Screen { app: App.new(20, each(1..=5)), session: ui.Session.new((76, 20)) }
-  expect screen.text().contains("The score to match is {screen.app.par} coins.")
-  screen.press("\r")
+  var screen = Screen.new(each(1..=5))
+  expect screen.shows("The score to match is {screen.app.par} coins.")
   screen.play_well()
-  expect screen.text().contains("Every basket is on the beach. You matched the old lookout!")
+  expect screen.shows("Every basket is on the beach. You matched the old lookout!")
 }
 
 test "the season ends after the last day, which can be tried again" {
   set_time_limit(120s)
-  var screen = Screen.new(5)
+  var screen = Screen.new(5, seed: 1, size: usual_window)
+  screen.press("\r")
   morning = copy screen.app.day
   screen.wait(sea.dusk)
   screen.press("\r")
-  expect screen.text().contains("The season is over") and screen.text().contains("still at sea")
+  expect screen.shows("The season is over") and screen.shows("still at sea")
   screen.press("r")
   expect screen.app.day == morning
   expect screen.app.outcomes().map(outcome => (outcome.number, outcome.tally))
@@ -128,7 +89,8 @@ test "the season ends after the last day, which can be tried again" {
 }
 
 test "a pause stops the clock and the signals, and q asks before it quits" {
-  var screen = Screen.new()
+  var screen = Screen.new(seed: 1, size: usual_window)
+  screen.press("\r")
   morning = copy screen.app.day
   screen.press(each("p", "q"))
   screen.press(" ")
@@ -143,9 +105,10 @@ test "a pause stops the clock and the signals, and q asks before it quits" {
 
 test "a beginner who obeys the lookout, half a second late, lands everything" {
   set_time_limit(120s)
-  var screen = Screen.new()
+  var screen = Screen.new(seed: 1, size: usual_window)
+  screen.press("\r")
   while screen.app.phase is :playing {
-    if screen.text().contains("Now! Send") {
+    if screen.shows("Now! Send") {
       screen.wait(10)
       screen.press(" ")
     }
@@ -153,63 +116,70 @@ test "a beginner who obeys the lookout, half a second late, lands everything" {
     screen.wait(1)
   }
 
-  expect screen.text().contains("Every basket is on the beach")
+  expect screen.shows("Every basket is on the beach")
 }
 
 test "a landing is announced even while she's calling the next canoe" {
   // With these seeds, a lull lasts for all the time that Tern's landing is news.
-  var screen = Screen.new(seed: each(3, 738))
+  var screen = Screen.new(seed: each(3, 738), size: usual_window)
+  screen.press("\r")
   screen.press(" ")
-  for _ in 0..canoe.ticks_to(screen.app.day.canoes[0].load, 0) { screen.app.tick() }
-  expect screen.text().contains("Now! Send Petrel!") and screen.text().contains("Tern lands")
+  screen.skip(canoe.ticks_to(screen.app.day.canoes[0].load, 0))
+  expect screen.shows("Now! Send Petrel!") and screen.shows("Tern lands")
 }
 
 test "her call and a spill both fit in the smallest window" {
   // Petrel and Gannet have the longest names of the first day.
   var shown_together = 0
   for seed in 0..20 {
-    var screen = Screen.new(seed: seed)
+    var screen = Screen.new(seed: seed, size: usual_window)
+    screen.press("\r")
     screen.session.resize((76, 20))
     screen.press("2 ")
     while screen.app.day.refusal(2) is not none { screen.app.tick() }
     spill = screen.app.day.canoes[1].last_spill else continue
     if screen.app.day.now - spill.at >= 3 * sea.ticks_per_second { continue }
-    expect screen.text().contains("A breaker catches Petrel!")
-    expect screen.text().contains("overboard.")
-    if screen.text().contains("Now! Send Gannet!") { shown_together += 1 }
+    expect screen.shows("A breaker catches Petrel!")
+    expect screen.shows("overboard.")
+    if screen.shows("Now! Send Gannet!") { shown_together += 1 }
   }
 
   expect shown_together > 0
 }
 
 test "she's silent after the first day, and fog hides the floats on the last" {
-  var second = Screen.new(2), last = Screen.new(5)
-  expect second.text().contains("▲") and not second.text().lower_ascii().contains("lookout")
-  expect not last.text().contains("▲") and last.text().contains("Waves at the bar")
+  var second = Screen.new(2, seed: 1, size: usual_window)
+  var last = Screen.new(5, seed: 1, size: usual_window)
+  second.press("\r")
+  last.press("\r")
+  expect second.shows("▲") and not second.text().lower_ascii().contains("lookout")
+  expect not last.shows("▲") and last.shows("Waves at the bar")
 }
 
 test "a window that's too small pauses the day" {
-  var screen = Screen.new()
+  var screen = Screen.new(seed: 1, size: usual_window)
+  screen.press("\r")
   screen.session.resize(each((75, 24), (80, 19)))
-  expect screen.text().contains("Make the window larger")
+  expect screen.shows("Make the window larger")
   screen.press(" ")
   screen.wait(5)
   screen.session.resize((80, 24))
-  expect screen.text().contains("Paused") and screen.app.day == App.new(1, 1).day
+  expect screen.shows("Paused") and screen.app.day == App.new(1, 1).day
 }
 
 test "nothing is cut off in the smallest window" {
-  var screen = Screen { app: App.new(1, each(1..=5)), session: ui.Session.new((76, 20)) }
-  expect screen.text().contains("enter begin") and screen.text().contains("The canoes are back")
+  var screen = Screen.new(each(1..=5), seed: 1)
+  expect screen.shows("enter begin") and screen.shows("The canoes are back")
   screen.press("\r")
-  expect not screen.text().contains("…") and screen.text().contains("q quit")
+  expect not screen.shows("…") and screen.shows("q quit")
 }
 
 type Step = signal | previous | next | pause | enter | retry | wait(u8) | resize(u8, u8)
 
 test "no keys or sizes upset the count of baskets" (number: season.DayNumber, steps: List<Step>) {
   set_time_limit(120s)
-  var screen = Screen.new(number)
+  var screen = Screen.new(number, seed: 1, size: usual_window)
+  screen.press("\r")
   for step in steps.first_items(25) {
     match step {
       :signal => screen.press(" ")
@@ -218,7 +188,7 @@ test "no keys or sizes upset the count of baskets" (number: season.DayNumber, st
       :pause => screen.press("p")
       :enter => screen.press("\r")
       :retry => screen.press("r")
-      :wait(ticks) => for _ in 0..ticks { screen.app.tick() }
+      :wait(ticks) => screen.skip(ticks)
       :resize(columns, rows) => screen.session.resize((columns, rows / 4))
     }
 
@@ -237,10 +207,11 @@ test "no keys or sizes upset the count of baskets" (number: season.DayNumber, st
 test "the screen shows the day that's being played, as it is now" {
   number: season.DayNumber = each(1, 4, 5)
   sight: season.Sight = if number == 5 { :foggy } else { :clear }
-  var screen = Screen.new(number)
+  var screen = Screen.new(number, seed: 1, size: usual_window)
+  screen.press("\r")
   screen.press("2 ")
   for _ in 0..12 {
-    for _ in 0..131 { screen.app.tick() }
+    screen.skip(131)
     today = copy screen.app.day
     var strip = Frame.new((80, 6)), water = Frame.new((80, 11))
     spyglass.draw(edit strip, today.sea, today.now, sight)
@@ -255,7 +226,8 @@ test "the screen shows the day that's being played, as it is now" {
 }
 
 test "the card that's lit is the canoe that Space will signal" {
-  var screen = Screen.new(3)
+  var screen = Screen.new(3, seed: 1, size: usual_window)
+  screen.press("\r")
   (key, title) = each((right, "2 Petrel"), (left, "5 Pelican"), ("4", "4 Heron"))
   screen.press(key)
   expect ui.highlighted_text(screen.frame()).contains(title)
@@ -264,12 +236,12 @@ test "the card that's lit is the canoe that Space will signal" {
 }
 
 test "trying a later day again keeps the earlier one, and the evening judges the day just played" {
-  var screen = Screen.new()
+  var screen = Screen.new(seed: 1, size: usual_window)
   screen.play_well()
   first = screen.app.outcomes()
   screen.press("\r")
   morning = season.deal(1, 2)
-  expect screen.text().contains("{morning.par} coins")
+  expect screen.shows("{morning.par} coins")
 
   screen.press("\r ")
   screen.wait(5)
@@ -277,9 +249,9 @@ test "trying a later day again keeps the earlier one, and the evening judges the
   expect screen.app.day == morning.day and screen.app.outcomes() == first
 
   screen.press("\r")
-  for _ in 0..sea.dusk { screen.app.tick() }
-  expect screen.text().contains("Night has fallen")
-  for line in report.ledger(first) { expect screen.text().contains(line) }
+  screen.skip(sea.dusk)
+  expect screen.shows("Night has fallen")
+  for line in report.ledger(first) { expect screen.shows(line) }
   screen.press("r")
   second = app.Outcome { number: 2, tally: morning.day.tally(), par: morning.par }
   expect screen.app.day == morning.day and screen.app.outcomes() == first + [second]
@@ -289,7 +261,8 @@ type Key = Int where 0 <= it <= 12
 
 test "only the clock and Space change the day, whatever else is pressed" (steps: List<(Key, u8)>) {
   keys = [" ", " ", " ", left, right, "1", "2", "3", "4", "5", "p", "\r", "x"]
-  var screen = Screen.new(3)
+  var screen = Screen.new(3, seed: 1, size: usual_window)
+  screen.press("\r")
   var model = copy screen.app.day, is_paused = false
   for (key, ticks) in steps.first_items(10) {
     if keys[key] == " " and not is_paused and screen.app.chosen is some(index) {
@@ -302,41 +275,15 @@ test "only the clock and Space change the day, whatever else is pressed" (steps:
 
     // One tick comes from the timer, and the rest are quicker without a frame each.
     screen.wait(1)
-    for _ in 0..ticks / 4 { screen.app.tick() }
-    if not is_paused {
-      for _ in 0..=ticks / 4 { model.tick() }
-    }
+    screen.skip(ticks / 4)
+    if not is_paused { tries.wait(edit model, 1 + ticks / 4) }
 
     expect screen.app.day == model
   }
 }
 
-// The briefing of day 1 of seed 20, in the smallest window. Tern has 8 baskets, Petrel 6 and
-// Gannet 4.
-fn Screen.seed_20() -> Screen {
-  Screen { app: App.new(20, 1), session: ui.Session.new((76, 20)) }
-}
-
-// Plays from the briefing or a look back to the evening, pressing Space at each of these times.
-fn Screen.finish(edit self, signals: [Duration]) {
-  @press("\r")
-  while @app.phase is :playing {
-    if signals.has(tick * @app.day.now) { @press(" ") }
-    @app.tick()
-  }
-}
-
-fn gannet_at(time: Duration) -> [Duration; 3] { [500ms, 12s, time] }
-
-// What's inside the dialog's border, on one line, with one space between its words.
-fn Screen.dialog(edit self) -> Text {
-  text = @text()
-  insides = text.lines().filter_map(line => line.split_text("│").get(1))
-  squeezed(insides.join(" "))
-}
-
 test "the briefing gives my best once I've finished the day" {
-  var screen = Screen.seed_20()
+  var screen = Screen.new()
   expect screen.dialog().contains("The score to match is 172 coins.")
   screen.press("\r pr")
   expect screen.dialog().contains("The canoes are back") and not screen.dialog().contains("best")
@@ -348,15 +295,15 @@ test "the briefing gives my best once I've finished the day" {
 }
 
 test "a worse try gets its own verdict, and the best one stands for the season" {
-  var screen = Screen.seed_20()
+  var screen = Screen.new()
   screen.finish(gannet_at(26s))
   screen.press("r")
   screen.finish(gannet_at(24s))
   expect screen.dialog().contains("The breakers took 2 baskets. The old lookout nods.")
   expect screen.dialog().contains("This try made 160 coins. Your best, 180, stands.")
   expect screen.dialog().contains("1 A gentle swell 18 0 0 180 172")
-  expect screen.text().contains("16 landed · 2 lost · 0 aboard · 160 coins")
-  expect screen.text().contains("●●××") and screen.text().contains(" 20 coins")
+  expect screen.shows("16 landed · 2 lost · 0 aboard · 160 coins")
+  expect screen.shows("●●××") and screen.shows(" 20 coins")
 
   screen.press("\r")
   screen.finish([])
@@ -366,7 +313,7 @@ test "a worse try gets its own verdict, and the best one stands for the season" 
 }
 
 test "a better try replaces the earlier one" {
-  var screen = Screen.seed_20()
+  var screen = Screen.new()
   screen.finish(gannet_at(24s))
   expect screen.dialog().contains("1 A gentle swell 16 2 0 160 172")
   screen.press("r")
@@ -376,7 +323,7 @@ test "a better try replaces the earlier one" {
 }
 
 test "on a tie, the earlier try's whole row stays" {
-  var screen = Screen.seed_20()
+  var screen = Screen.new()
   screen.finish([500ms, 12s])
   expect screen.dialog().contains("1 A gentle swell 14 0 4 140 172")
   screen.press("r")
@@ -386,53 +333,44 @@ test "on a tie, the earlier try's whole row stays" {
   expect screen.dialog().contains("1 A gentle swell 14 0 4 140 172")
 }
 
-fn Screen.ignores(edit self, key: Str) -> Bool {
-  shown = @text()
-  before = copy @app
-  @press(key)
-  @app == before and @text() == shown
-}
-
-fn Screen.ignores_n(edit self) -> Bool { @ignores("n") and not @shows("n next day") }
-
 test "n goes on with the kept result, from the briefing or the pause" {
-  var screen = Screen.seed_20()
+  var screen = Screen.new()
   screen.finish(gannet_at(24s))
   kept = screen.app.outcomes()
   screen.press(each("r", "r\rp", "r\r q"))
   expect screen.dialog().contains("n next day")
   screen.press("n")
   expect screen.dialog().contains("The score to match is 311 coins.")
-  expect not screen.dialog().contains("best") and screen.ignores_n()
+  expect not screen.dialog().contains("best") and screen.withholds(:next_day)
   expect screen.app.day == season.deal(20, 2).day and screen.app.outcomes() == kept
 }
 
 test "n does nothing until a try has finished" {
-  var screen = Screen.seed_20()
+  var screen = Screen.new()
   screen.press(each("", "\r", "\rp", "\rpr"))
-  expect screen.ignores_n()
+  expect screen.withholds(:next_day)
 }
 
 test "n does nothing in the evening, during play, or in a window that's too small" {
-  var screen = Screen.seed_20()
+  var screen = Screen.new()
   screen.finish(gannet_at(26s))
-  expect screen.ignores_n()
+  expect screen.withholds(:next_day)
   screen.press("r\r")
-  expect screen.ignores_n()
+  expect screen.withholds(:next_day)
   screen.session.resize((75, 20))
-  expect screen.ignores_n()
+  expect screen.withholds(:next_day)
 }
 
 test "n does nothing on the last day" {
-  var screen = Screen { app: App.new(20, 5), session: ui.Session.new((76, 20)) }
+  var screen = Screen.new(5)
   screen.finish([])
   screen.press(each("r", "r\rp"))
-  expect screen.ignores_n()
+  expect screen.withholds(:next_day)
 }
 
 test "every dialog fits whole in the smallest window, all through a season" {
   set_time_limit(120s)
-  var screen = Screen.seed_20()
+  var screen = Screen.new()
   for number in 1..=season.last_day {
     next = if number < season.last_day { "n next day" } else { "" }
     screen.expect_whole([season.plan(number).advice, "The score to match", "enter begin"])
@@ -461,21 +399,14 @@ test "every dialog fits whole in the smallest window, all through a season" {
     screen.press("\r")
   }
 
-  expect screen.app.outcomes().size == 5 and screen.text().contains("The season is over")
-}
-
-fn Screen.expect_whole(edit self, parts: [Str]) {
-  (text, inside) = (@text(), @dialog())
-  expect text.contains("╭") and text.contains("╯") and not inside.contains("…")
-  for part in parts { expect inside.contains(part) }
-  expect inside.ends_with("q quit")
+  expect screen.app.outcomes().size == 5 and screen.shows("The season is over")
 }
 
 // `dawdle` begins a try, signals one canoe and waits. `finish` plays on to the evening, and signals
 // whichever canoe is chosen every so many seconds. `end` pauses if it has to, and ends the day.
 type Move = enter | signal | pause | retry | next | end | dawdle(u8) | finish(u8)
 
-// The ticket's words: the first of the finished tries that has the most coins.
+// A model of a day's result: the first of its finished tries that has the most coins.
 fn best_of(finished: [app.Outcome], number: Int) -> app.Outcome? {
   tries = finished.filter(it => it.number == number)
   tries.first_where(it => tries.all(other => other.tally.coins <= it.tally.coins))
@@ -486,7 +417,7 @@ test "whatever is pressed, the results are each day's best finished try" (
   moves: [Move; 24],
 ) {
   set_time_limit(120s)
-  var screen = Screen { app: App.new(20, first_day), session: ui.Session.new((76, 20)) }
+  var screen = Screen.new(first_day)
   var finished = List<app.Outcome>(), number: Int = first_day
   for move in moves {
     phase = screen.app.phase
@@ -504,7 +435,7 @@ test "whatever is pressed, the results are each day's best finished try" (
       :end => screen.press(if phase is :playing { "pe" } else { "e" })
       :dawdle(seconds) => if phase is :briefing | :evening {
         screen.press("r\r ")
-        for _ in 0..sea.ticks_per_second * Int(seconds) { screen.app.tick() }
+        screen.skip(sea.ticks_per_second * Int(seconds))
       }
       :finish(seconds) => if phase is not :evening {
         screen.finish(List.filled_by(5, turn => 1s * seconds * (turn + 1)))
@@ -533,23 +464,8 @@ test "whatever is pressed, the results are each day's best finished try" (
   }
 }
 
-// The look back over day 1 of seed 20, in the smallest window.
-fn Screen.looking_back(signals: [Duration]) -> Screen {
-  var screen = Screen.seed_20()
-  screen.finish(signals)
-  screen.press("l")
-  screen
-}
-
-fn Screen.shows(edit self, part: Str) -> Bool { @text().contains(part) }
-
-fn Screen.is_stopped_at(edit self, seconds: Str) -> Bool {
-  @wait(3)
-  @shows("Look back: {seconds} s") and @shows("space play")
-}
-
 test "l opens a replay that I can move, play and leave" {
-  var screen = Screen.seed_20()
+  var screen = Screen.new()
   screen.finish(gannet_at(24s))
   (before, shown) = (copy screen.app, screen.text())
   expect screen.dialog().contains("l look back")
@@ -561,7 +477,7 @@ test "l opens a replay that I can move, play and leave" {
 
   screen.press(right + right)
   expect screen.is_stopped_at("26.00") and screen.shows("14 landed · 0 lost · 4 aboard · 140 coins")
-  expect screen.ignores("\r") and not screen.shows("enter")
+  expect screen.withholds(:practice)
   screen.press(" ")
   screen.wait(20)
   expect screen.shows("Look back: 27.00 s") and screen.shows("space stop")
@@ -579,11 +495,11 @@ test "l opens a replay that I can move, play and leave" {
 }
 
 test "a late signal is told how late it was, or what it cost at the market" {
-  var late = Screen.looking_back(gannet_at(35s))
+  var late = looking_back(gannet_at(35s))
   expect late.shows("Gannet: signaled at 35.00 s, lost 2, made 18 coins.")
   expect late.shows("1.10 s too late. It was safe from 25.65 to 33.90 s.")
 
-  var dry = Screen.looking_back(gannet_at(50s))
+  var dry = looking_back(gannet_at(50s))
   expect dry.is_stopped_at("0.50") and dry.shows("Tern: signaled")
   dry.press("3")
   expect dry.shows("Gannet: signaled at 50.00 s, lost 0, made 32 coins.")
@@ -591,37 +507,37 @@ test "a late signal is told how late it was, or what it cost at the market" {
 }
 
 test "a canoe that was never signaled is shown from the start of its turn" {
-  var screen = Screen.looking_back([500ms, 12s])
+  var screen = looking_back([500ms, 12s])
   screen.press("3")
   expect screen.is_stopped_at("21.50") and screen.shows("Gannet: never signaled.")
   expect screen.shows("\nIt was safe from 25.65 to 33.90 s.")
 }
 
 test "a turn can start after dusk" {
-  var screen = Screen.looking_back([149.5s])
+  var screen = looking_back([149.5s])
   expect screen.shows("9.05 s too late. It was safe from 134.20 to 140.45 s.")
   screen.press("2")
   expect screen.is_stopped_at("160.70") and screen.shows("Petrel: never signaled.")
   expect screen.shows("No safe spell was left.")
-  expect screen.ignores("\r") and not screen.shows("enter")
+  expect screen.withholds(:practice)
 }
 
 test "l does nothing except at an evening" {
-  var screen = Screen.seed_20()
+  var screen = Screen.new()
   screen.finish(gannet_at(24s))
   screen.press(each("r", "r\r", "r\rp", "\r"))
-  expect screen.ignores("l") and not screen.shows("look back")
+  expect screen.withholds(:look_back)
 }
 
 test "the evening's keys do nothing in a look back, except for q" {
-  var screen = Screen.looking_back(gannet_at(24s))
+  var screen = looking_back(gannet_at(24s))
   for key in ["r", "n", "p"] { expect screen.ignores(key) }
   screen.press("q")
   expect screen.session.has_quit()
 }
 
 test "the replay is of the try just played, even when an earlier best stands" {
-  var screen = Screen.seed_20()
+  var screen = Screen.new()
   screen.finish(gannet_at(26s))
   screen.press("r")
   screen.finish(gannet_at(24s))
@@ -630,7 +546,7 @@ test "the replay is of the try just played, even when an earlier best stands" {
 }
 
 test "a window that's too small stops the replay" {
-  var screen = Screen.looking_back(gannet_at(24s))
+  var screen = looking_back(gannet_at(24s))
   screen.press(" ")
   screen.wait(2)
   screen.session.resize(each((75, 20), (76, 19)))
@@ -642,7 +558,7 @@ test "a window that's too small stops the replay" {
 }
 
 test "the replay draws each moment as it was, with no fog" {
-  var screen = Screen { app: App.new(20, each(1, 5)), session: ui.Session.new((76, 20)) }
+  var screen = Screen.new(each(1, 5))
   var seen = List<(Day, Size?, pictures.Picture)>()
   screen.press("\r")
   while screen.app.phase is :playing {
@@ -672,7 +588,7 @@ test "the replay draws each moment as it was, with no fog" {
 }
 
 test "the timeline is the chosen canoe's, and follows the moment shown" {
-  var screen = Screen.looking_back(gannet_at(24s))
+  var screen = looking_back(gannet_at(24s))
   screen.press(right + right)
   text = screen.text()
   expect text.lines()[14..19].map(line => copy line.trim_end()) == [
@@ -688,7 +604,7 @@ test "the timeline is the chosen canoe's, and follows the moment shown" {
 }
 
 test "a look back fits whole in the smallest window, with the bar and the floats in view" {
-  var screen = Screen { app: App.new(20, each(1..=5)), session: ui.Session.new((76, 20)) }
+  var screen = Screen.new(each(1..=5))
   screen.finish([100s, 120s, 149.5s])
   screen.press("l")
   for digit in 1..=screen.app.day.canoes.size {
@@ -701,7 +617,7 @@ test "a look back fits whole in the smallest window, with the bar and the floats
 }
 
 test "a practice has its own verdict and look back, and the day's row stays" {
-  var screen = Screen.looking_back(gannet_at(24s))
+  var screen = looking_back(gannet_at(24s))
   expect screen.shows("enter practice") and not screen.shows("Practice")
   screen.finish([26s])
   expect screen.dialog().contains("Every basket is on the beach. You beat the old lookout!")
@@ -718,7 +634,7 @@ test "a practice has its own verdict and look back, and the day's row stays" {
 }
 
 test "r begins a try that counts, from a practice's evening or its pause" {
-  var screen = Screen.looking_back(gannet_at(24s))
+  var screen = looking_back(gannet_at(24s))
   if each(true, false) { screen.finish([26s]) } else { screen.press("\rp") }
   screen.press("r")
   expect screen.dialog().contains("Your best so far is 160.") and screen.ignores("l")
@@ -735,7 +651,9 @@ test "r begins a try that counts, from a practice's evening or its pause" {
 
 test "a practice runs at once, and looks just like the day at that moment, but for its header" {
   number: season.DayNumber = each(1, 5)
-  var live = Screen.new(number, seed: 20), practice = Screen.new(number, seed: 20)
+  var live = Screen.new(number, size: usual_window)
+  var practice = Screen.new(number, size: usual_window)
+  live.press("\r")
   practice.finish([1s])
   practice.press("l1\r")
   live.wait(20)
@@ -752,7 +670,7 @@ test "a practice runs at once, and looks just like the day at that moment, but f
 }
 
 test "the fog lifts for a look back, and is back for a practice" {
-  var screen = Screen { app: App.new(20, 5), session: ui.Session.new((76, 20)) }
+  var screen = Screen.new(5)
   screen.finish([1s])
   screen.press("l")
   expect screen.shows("12.05 s too early. It was safe from 13.05 to 17.30 s.")
@@ -762,7 +680,7 @@ test "the fog lifts for a look back, and is back for a practice" {
 }
 
 test "a practice begins with the chosen canoe, or else the lowest-numbered one that's waiting" {
-  var screen = Screen.seed_20()
+  var screen = Screen.new()
   screen.press("\r2 ")
   screen.finish([26s])
   (keys, chosen) = each(("2", 1), ("2" + right, 0), ("3", 2), ("3" + right, 0))
@@ -771,16 +689,16 @@ test "a practice begins with the chosen canoe, or else the lowest-numbered one t
 }
 
 test "a practice can begin in the last moment of daylight, and not at dusk" {
-  var screen = Screen.looking_back([])
+  var screen = looking_back([])
   screen.press(right.repeat(149) + " ")
   screen.wait(19)
   expect screen.shows("Look back: 149.95 s") and screen.shows("enter practice")
   screen.wait(1)
-  expect screen.is_stopped_at("150.00") and screen.ignores("\r") and not screen.shows("enter")
+  expect screen.is_stopped_at("150.00") and screen.withholds(:practice)
 }
 
 test "going on from a practice keeps the day's result, and the next day counts" {
-  var screen = Screen.looking_back(gannet_at(24s))
+  var screen = looking_back(gannet_at(24s))
   kept = screen.app.outcomes()
   if each(true, false) {
     screen.finish([26s])
@@ -802,7 +720,7 @@ test "whatever I study or practice, the replay is what happened and my results s
   steps: [Study; 40],
 ) {
   set_time_limit(120s)
-  var screen = Screen { app: App.new(20, number), session: ui.Session.new((76, 20)) }
+  var screen = Screen.new(number)
 
   // Every moment of what's on the screen, as it was before any signal given in it.
   var moments: List<Day> = [screen.app.day]
@@ -857,31 +775,8 @@ test "whatever I study or practice, the replay is what happened and my results s
   }
 }
 
-// Plays from the briefing or a look back, pressing Space at each of these times, and then pauses.
-fn Screen.pause_at(edit self, time: Duration, signals: [Duration]) {
-  @press("\r")
-  while @app.phase is :playing {
-    if signals.has(tick * @app.day.now) { @press(" ") }
-    if tick * @app.day.now == time { @press("p") }
-    @app.tick()
-  }
-}
-
-// The evening of day 1 of seed 20, ended at 30 seconds with Tern and Petrel home.
-fn Screen.without_gannet() -> Screen {
-  var screen = Screen.seed_20()
-  screen.pause_at(30s, [500ms, 12s])
-  screen.press("e")
-  screen
-}
-
-fn Screen.status_line(edit self) -> Text {
-  text = @text()
-  copy text.lines()[18].trim_end()
-}
-
 test "e at the pause brings the evening at once" {
-  var screen = Screen.without_gannet()
+  var screen = without_gannet()
   screen.wait(3)
   screen.expect_whole([
     "You left 4 baskets at sea. The crews will trust you again.",
@@ -895,7 +790,7 @@ test "e at the pause brings the evening at once" {
 }
 
 test "the look back ends where the try did, and a practice can take over from there" {
-  var screen = Screen.without_gannet()
+  var screen = without_gannet()
   screen.press("l3")
   expect screen.is_stopped_at("21.50") and screen.shows("Gannet: never signaled.")
   expect screen.shows("It was safe from 25.65 to 33.90 s.")
@@ -910,7 +805,7 @@ test "the look back ends where the try did, and a practice can take over from th
 }
 
 test "a practice isn't cut short by my having ended the try" {
-  var screen = Screen.without_gannet()
+  var screen = without_gannet()
   screen.press("l3")
   screen.finish([])
   expect screen.app.day.now == sea.dusk and not screen.shows("The day is over.")
@@ -921,7 +816,7 @@ test "e ends a practice too, and it still doesn't count" {
   (signals, verdict, made): (List<Duration>, Str, Int) =
     each(([], "You left 4 baskets at sea.", 140), ([31s], "Every basket is on the beach.", 176))
 
-  var screen = Screen.without_gannet()
+  var screen = without_gannet()
   screen.press("l3")
   screen.pause_at(40s, signals)
   screen.press("e")
@@ -931,7 +826,7 @@ test "e ends a practice too, and it still doesn't count" {
 }
 
 test "a better try stands when I end a later one early" {
-  var screen = Screen.seed_20()
+  var screen = Screen.new()
   screen.finish(gannet_at(26s))
   screen.press("r")
   screen.pause_at(20s, [500ms])
@@ -942,30 +837,29 @@ test "a better try stands when I end a later one early" {
   expect screen.dialog().contains("1 A gentle swell 18 0 0 180 172")
 }
 
-fn Screen.ignores_e(edit self) -> Bool { @ignores("e") and not @shows("end the day") }
-
 test "e works only at the pause, even in the day's first moment" {
-  var screen = Screen { app: App.new(20, 2), session: ui.Session.new((76, 20)) }
-  expect screen.ignores_e()
+  var screen = Screen.new(2)
+  expect screen.withholds(:end_day)
   screen.press("\r")
-  expect screen.ignores_e()
+  expect screen.withholds(:end_day)
   screen.press("pe")
-  expect screen.dialog().contains("2 Full nets 0 0 34 0 311") and screen.ignores_e()
+  expect screen.dialog().contains("2 Full nets 0 0 34 0 311") and screen.withholds(:end_day)
   screen.press("l")
   expect screen.is_stopped_at("0.00") and screen.shows("Tern: never signaled.")
-  expect screen.shows("It was safe from 2.25 to 5.40 s.") and screen.ignores_e()
+  expect screen.shows("It was safe from 2.25 to 5.40 s.") and screen.withholds(:end_day)
   screen.press("l\r")
   expect screen.app.number == 3 and screen.app.phase is :briefing
 }
 
 test "e does nothing in a window that's too small" {
-  var screen = Screen.new()
+  var screen = Screen.new(seed: 1, size: usual_window)
+  screen.press("\r")
   screen.session.resize((75, 20))
-  expect screen.ignores_e() and screen.app.phase is :paused
+  expect screen.withholds(:end_day) and screen.app.phase is :paused
 }
 
 test "ending the last day early ends the season" {
-  var screen = Screen { app: App.new(20, 5), session: ui.Session.new((76, 20)) }
+  var screen = Screen.new(5)
   screen.pause_at(25s, [1s])
   screen.press("e")
   expect screen.shows("The season is over") and screen.dialog().contains("5 Sea fog 4 8 31 40 330")
@@ -980,7 +874,7 @@ test "ending the last day early ends the season" {
 
 test "e neither stops a crossing nor spares it the breakers" {
   // That's as Tern is signaled, in the middle of its spills, and just before it lands.
-  var screen = Screen { app: App.new(20, 5), session: ui.Session.new((76, 20)) }
+  var screen = Screen.new(5)
   screen.pause_at(each(1s, 10s, 21.35s), [1s])
   screen.press("e")
   expect screen.dialog().contains("You left 31 baskets at sea.")
@@ -991,15 +885,16 @@ test "e neither stops a crossing nor spares it the breakers" {
 }
 
 test "e also ends a day whose last crossing runs past dusk" {
-  var screen = Screen.seed_20()
+  var screen = Screen.new()
   screen.pause_at(each(149.5s, 155s), [149.5s])
   screen.press("e")
   expect screen.dialog().contains("You left 10 baskets at sea.") and screen.shows("Dark")
-  expect screen.app.day.canoes == Screen.looking_back([149.5s]).app.day.canoes
+  expect screen.app.day.canoes == looking_back([149.5s]).app.day.canoes
 }
 
 test "with 16 colors, I can see the fog, a spill and a look back" {
-  var screen = Screen.new(5, seed: 20)
+  var screen = Screen.new(5, size: usual_window)
+  screen.press("\r")
   foggy = pictures.on_terminal(screen.frame(), :ansi16)
   expect foggy.hidden() == "" and foggy.line(2).contains("13s out: fog") and foggy.has("░", 8, 19)
 
@@ -1021,17 +916,6 @@ test "with 16 colors, I can see the fog, a spill and a look back" {
   }
 }
 
-// Whatever colors the terminal has, it shows every character of the frame, and none is hidden.
-fn Screen.expect_all_visible(edit self) {
-  frame = @frame()
-  drawn = pictures.read_back(frame)
-  for palette in pictures.palettes {
-    shown = pictures.on_terminal(frame, palette)
-    expect (palette, shown.hidden()) == (palette, "")
-    for row in 0..drawn.rows { expect shown.line(row) == drawn.line(row) }
-  }
-}
-
 test "nothing is drawn in its own background's color, on any screen or terminal" (
   seed: Int,
   number: season.DayNumber,
@@ -1040,12 +924,12 @@ test "nothing is drawn in its own background's color, on any screen or terminal"
 ) {
   set_time_limit(120s)
   size = (76 + extra.0 % 40, 20 + extra.1 % 16)
-  var screen = Screen { app: App.new(seed, number), session: ui.Session.new(size) }
+  var screen = Screen.new(number, seed: seed, size: size)
   screen.expect_all_visible()
   screen.press("\r")
   for ticks in waits {
     screen.press(" ")
-    for _ in 0..=ticks { screen.app.tick() }
+    screen.skip(Int(ticks) + 1)
     screen.expect_all_visible()
   }
 
@@ -1060,7 +944,8 @@ test "nothing is drawn in its own background's color, on any screen or terminal"
 }
 
 test "with no colors, fog isn't sky or sand, and the log shows which waves broke" {
-  var screen = Screen.new(5, seed: 20)
+  var screen = Screen.new(5, size: usual_window)
+  screen.press("\r")
   shown = pictures.on_terminal(screen.frame(), :no_color)
 
   // The scene's first 20 columns are in the fog, and its last is the beach, with sky above that.
@@ -1073,32 +958,20 @@ test "with no colors, fog isn't sky or sand, and the log shows which waves broke
   expect shown.cells[7][45].glyph == '█' and shown.cells[7][46] != shown.cells[7][45]
 }
 
-// Plays from the briefing to the evening, signaling each canoe by its number at its time.
-fn Screen.finish_in_order(edit self, signals: [(Int, Duration)]) {
-  @press("\r")
-  while @app.phase is :playing {
-    for (number, time) in signals {
-      if tick * @app.day.now == time { @press("{number} ") }
-    }
-
-    @app.tick()
-  }
-}
-
 test "I match the lookout by signaling 0.75 seconds after her calls, and can beat her if I'm quick" {
-  var screen = Screen { app: App.new(18, 1), session: ui.Session.new((76, 20)) }
+  var screen = Screen.new(seed: 18)
   expect screen.dialog().contains("The score to match is 176 coins.")
-  screen.finish_in_order([(2, 5.5s), (3, 27.5s), (1, 49.2s)])
+  screen.play([(5.5s, "2 "), (27.5s, "3 "), (49.2s, "1 ")])
   screen.expect_whole(["You matched the old lookout!", "1 A gentle swell 19 0 0 176 176"])
   screen.press("r")
-  screen.finish_in_order([(2, 4.75s), (3, 26.8s), (1, 36.5s)])
+  screen.play([(4.75s, "2 "), (26.8s, "3 "), (36.5s, "1 ")])
   screen.expect_whole(["You beat the old lookout!", "1 A gentle swell 19 0 0 180 176"])
 }
 
 const crossing_warning = "Ending the day won't stop a canoe that's crossing."
 
 test "the pause warns that e lets a crossing finish, and e still doesn't ask" {
-  var screen = Screen.seed_20()
+  var screen = Screen.new()
   screen.pause_at(27s, gannet_at(24s))
   expect screen.dialog() == "{crossing_warning} p go on r start the day again e end the day q quit"
   screen.press("e")
@@ -1121,7 +994,7 @@ test "the warning lasts from a canoe's signal until it lands" {
     (21.4s, false),
     (25s, false),
   )
-  var screen = Screen { app: App.new(20, 5), session: ui.Session.new((76, 20)) }
+  var screen = Screen.new(5)
   screen.pause_at(time, [1s])
   keys = "p go on r start the day again e end the day q quit"
   expect screen.dialog() == if is_crossing { "{crossing_warning} {keys}" } else { keys }
@@ -1130,7 +1003,7 @@ test "the warning lasts from a canoe's signal until it lands" {
 }
 
 test "a practice's pause has the warning too, and fits whole with all of its keys" {
-  var screen = Screen.seed_20()
+  var screen = Screen.new()
   screen.press("\rpel")
   screen.pause_at(2s, [500ms])
   expect screen.shows("· Practice") and screen.shows(crossing_warning)
