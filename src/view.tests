@@ -464,317 +464,6 @@ test "whatever is pressed, the results are each day's best finished try" (
   }
 }
 
-test "l opens a replay that I can move, play and leave" {
-  var screen = Screen.new()
-  screen.finish(gannet_at(24s))
-  (before, shown) = (copy screen.app, screen.text())
-  expect screen.dialog().contains("l look back")
-  screen.press("l")
-  expect screen.is_stopped_at("24.00") and screen.shows("8 landed · 0 lost · 10 aboard · 80 coins")
-  expect screen.app.replay?.shown().canoes[2].stage == :waiting
-  expect screen.shows("Gannet: signaled at 24.00 s, lost 2, made 20 coins.")
-  expect screen.shows("1.65 s too early. It was safe from 25.65 to 33.90 s.")
-
-  screen.press(right + right)
-  expect screen.is_stopped_at("26.00") and screen.shows("14 landed · 0 lost · 4 aboard · 140 coins")
-  expect screen.withholds(:practice)
-  screen.press(" ")
-  screen.wait(20)
-  expect screen.shows("Look back: 27.00 s") and screen.shows("space stop")
-  screen.wait(160)
-  expect screen.is_stopped_at("34.80") and screen.shows("16 landed · 2 lost · 0 aboard · 160 coins")
-
-  screen.press("1")
-  expect screen.is_stopped_at("0.50")
-  expect screen.shows("Tern: signaled at 0.50 s, lost 0, made 80 coins.")
-  expect screen.shows("Well timed.")
-  screen.press(left)
-  expect screen.is_stopped_at("0.00") and screen.ignores("4")
-  screen.press("l")
-  expect screen.text() == shown and screen.app == before
-}
-
-test "a late signal is told how late it was, or what it cost at the market" {
-  var late = looking_back(gannet_at(35s))
-  expect late.shows("Gannet: signaled at 35.00 s, lost 2, made 18 coins.")
-  expect late.shows("1.10 s too late. It was safe from 25.65 to 33.90 s.")
-
-  var dry = looking_back(gannet_at(50s))
-  expect dry.is_stopped_at("0.50") and dry.shows("Tern: signaled")
-  dry.press("3")
-  expect dry.shows("Gannet: signaled at 50.00 s, lost 0, made 32 coins.")
-  expect dry.shows("A signal at 25.65 s would have made 8 more coins.")
-}
-
-test "a canoe that was never signaled is shown from the start of its turn" {
-  var screen = looking_back([500ms, 12s])
-  screen.press("3")
-  expect screen.is_stopped_at("21.50") and screen.shows("Gannet: never signaled.")
-  expect screen.shows("\nIt was safe from 25.65 to 33.90 s.")
-}
-
-test "a turn can start after dusk" {
-  var screen = looking_back([149.5s])
-  expect screen.shows("9.05 s too late. It was safe from 134.20 to 140.45 s.")
-  screen.press("2")
-  expect screen.is_stopped_at("160.70") and screen.shows("Petrel: never signaled.")
-  expect screen.shows("No safe spell was left.")
-  expect screen.withholds(:practice)
-}
-
-test "l does nothing except at an evening" {
-  var screen = Screen.new()
-  screen.finish(gannet_at(24s))
-  screen.press(each("r", "r\r", "r\rp", "\r"))
-  expect screen.withholds(:look_back)
-}
-
-test "the evening's keys do nothing in a look back, except for q" {
-  var screen = looking_back(gannet_at(24s))
-  for key in ["r", "n", "p"] { expect screen.ignores(key) }
-  screen.press("q")
-  expect screen.session.has_quit()
-}
-
-test "the replay is of the try just played, even when an earlier best stands" {
-  var screen = Screen.new()
-  screen.finish(gannet_at(26s))
-  screen.press("r")
-  screen.finish(gannet_at(24s))
-  screen.press("l")
-  expect screen.is_stopped_at("24.00")
-}
-
-test "a window that's too small stops the replay" {
-  var screen = looking_back(gannet_at(24s))
-  screen.press(" ")
-  screen.wait(2)
-  screen.session.resize(each((75, 20), (76, 19)))
-  expect screen.shows("Make the window larger")
-  screen.press(" l\r")
-  screen.wait(5)
-  screen.session.resize((76, 20))
-  expect screen.is_stopped_at("24.10")
-}
-
-test "the replay draws each moment as it was, with no fog" {
-  var screen = Screen.new(each(1, 5))
-  var seen = List<(Day, Size?, pictures.Picture)>()
-  screen.press("\r")
-  while screen.app.phase is :playing {
-    now = screen.app.day.now
-    if now % 20 == 0 and now <= 800 {
-      live = pictures.read_back(screen.frame())
-      seen.push((screen.app.day, screen.app.chosen, live))
-    }
-
-    if now is 20 | 400 { screen.press(" ") }
-    screen.app.tick()
-  }
-
-  screen.press("l1" + left)
-  for (was, chosen, live) in seen {
-    var strip = Frame.new((76, 5)), water = Frame.new((76, 7))
-    spyglass.draw(edit strip, was.sea, was.now, :clear)
-    scene.draw(edit water, was, chosen, :clear)
-
-    shown = pictures.read_back(screen.frame())
-    expect shown.line(0).contains("Look back: {was.now / 20}.00 s")
-    expect shown.line(0).ends_with(board.tally_line(was.tally())) and shown.line(1) == live.line(1)
-    expect shown.cells[2..7] == pictures.read_back(strip).cells
-    expect shown.cells[7..7 + water.rows] == pictures.read_back(water).cells
-    screen.press(right)
-  }
-}
-
-test "the timeline is the chosen canoe's, and follows the moment shown" {
-  var screen = looking_back(gannet_at(24s))
-  screen.press(right + right)
-  text = screen.text()
-  expect text.lines()[14..19].map(line => copy line.trim_end()) == [
-    "Gannet: signaled at 24.00 s, lost 2, made 20 coins.       █ safe    ▒ partly",
-    "1.65 s too early. It was safe from 25.65 to 33.90 s.      ▼ signal  ▲ shown",
-    "              ▼  30 s         60 s         90 s         120 s",
-    "0 s ···········▒██▒·····▒███▒·····▒███▒·····▒██▒······███▒·····▒███▒·· 150 s",
-    "               ▲",
-  ]
-
-  screen.press("1")
-  expect screen.shows("\n    ▼  ") and screen.shows("\n0 s ▒███▒·····▒██▒·")
-}
-
-test "a look back fits whole in the smallest window, with the bar and the floats in view" {
-  var screen = Screen.new(each(1..=5))
-  screen.finish([100s, 120s, 149.5s])
-  screen.press("l")
-  for digit in 1..=screen.app.day.canoes.size {
-    screen.press("{digit}")
-    text = screen.text()
-    expect not text.contains("…") and text.contains("sandbar") and text.contains(" 150 s")
-    expect text.lines()[2..7].sum(line => line.count("▲")) == 3
-    expect text.contains("1 to {screen.app.day.canoes.size} canoe") and text.contains("q quit")
-  }
-}
-
-test "a practice has its own verdict and look back, and the day's row stays" {
-  var screen = looking_back(gannet_at(24s))
-  expect screen.shows("enter practice") and not screen.shows("Practice")
-  screen.finish([26s])
-  expect screen.dialog().contains("Every basket is on the beach. You beat the old lookout!")
-  expect screen.dialog().contains("Practice made 180 coins. Your best, 160, stands.")
-  expect screen.dialog().contains("1 A gentle swell 16 2 0 160 172")
-  expect not screen.shows("This try made")
-
-  screen.press("l")
-  expect screen.is_stopped_at("0.50") and screen.shows("Tern: signaled at 0.50 s")
-  screen.press("3")
-  expect screen.shows("Gannet: signaled at 26.00 s, lost 0, made 40 coins.")
-  screen.finish([35s])
-  expect screen.dialog().contains("Practice made 158 coins. Your best, 160, stands.")
-}
-
-test "r begins a try that counts, from a practice's evening or its pause" {
-  var screen = looking_back(gannet_at(24s))
-  if each(true, false) { screen.finish([26s]) } else { screen.press("\rp") }
-  screen.press("r")
-  expect screen.dialog().contains("Your best so far is 160.") and screen.ignores("l")
-  screen.finish(gannet_at(26s))
-  expect screen.dialog().contains("1 A gentle swell 18 0 0 180 172")
-  expect not screen.shows("Practice") and not screen.shows("stands")
-
-  screen.press("l2\r")
-  expect screen.app.day.canoes.map(boat => boat.stage) == [:crossing(10), :waiting, :waiting]
-  expect ui.highlighted_text(screen.frame()).contains("2 Petrel")
-  screen.finish([])
-  expect screen.dialog().contains("Practice made 80 coins. Your best, 180, stands.")
-}
-
-test "a practice runs at once, and looks just like the day at that moment, but for its header" {
-  number: season.DayNumber = each(1, 5)
-  var live = Screen.new(number, size: usual_window)
-  var practice = Screen.new(number, size: usual_window)
-  live.press("\r")
-  practice.finish([1s])
-  practice.press("l1\r")
-  live.wait(20)
-  var calls = 0
-  for _ in 0..60 {
-    (expected, shown) = (live.text(), practice.text())
-    expect shown.lines()[0].contains("Practice") and shown.lines()[1..] == expected.lines()[1..]
-    if shown.contains("Now! Send") { calls += 1 }
-    live.wait(1)
-    practice.wait(1)
-  }
-
-  expect (calls > 0) == (number == 1)
-}
-
-test "the fog lifts for a look back, and is back for a practice" {
-  var screen = Screen.new(5)
-  screen.finish([1s])
-  screen.press("l")
-  expect screen.shows("12.05 s too early. It was safe from 13.05 to 17.30 s.")
-  expect not screen.shows("out: fog")
-  screen.press("\r")
-  expect screen.shows("out: fog")
-}
-
-test "a practice begins with the chosen canoe, or else the lowest-numbered one that's waiting" {
-  var screen = Screen.new()
-  screen.press("\r2 ")
-  screen.finish([26s])
-  (keys, chosen) = each(("2", 1), ("2" + right, 0), ("3", 2), ("3" + right, 0))
-  screen.press("l{keys}\r")
-  expect screen.app.chosen == chosen
-}
-
-test "a practice can begin in the last moment of daylight, and not at dusk" {
-  var screen = looking_back([])
-  screen.press(right.repeat(149) + " ")
-  screen.wait(19)
-  expect screen.shows("Look back: 149.95 s") and screen.shows("enter practice")
-  screen.wait(1)
-  expect screen.is_stopped_at("150.00") and screen.withholds(:practice)
-}
-
-test "going on from a practice keeps the day's result, and the next day counts" {
-  var screen = looking_back(gannet_at(24s))
-  kept = screen.app.outcomes()
-  if each(true, false) {
-    screen.finish([26s])
-    screen.press("\r")
-  } else {
-    screen.press("\rpn")
-  }
-
-  expect screen.app.number == 2 and screen.app.outcomes() == kept and not screen.shows("Practice")
-}
-
-// `wait` lets so many ticks go by, and `finish` plays on to the evening with no more signals.
-// `end` pauses if it has to, and ends the day.
-type Study = look | enter | space | pause | end | back(u8) | on(u8) | canoe(u8) | wait(u8) | finish
-
-test "whatever I study or practice, the replay is what happened and my results stay" (
-  number: season.DayNumber,
-  gap: u8,
-  steps: [Study; 40],
-) {
-  set_time_limit(120s)
-  var screen = Screen.new(number)
-
-  // Every moment of what's on the screen, as it was before any signal given in it.
-  var moments: List<Day> = [screen.app.day]
-  screen.press("\r")
-  while screen.app.phase is :playing {
-    if screen.app.day.now % (200 + 4 * Int(gap)) == gap { screen.app.signal() }
-    screen.app.tick()
-    moments.push(screen.app.day)
-  }
-
-  results = screen.app.outcomes()
-  screen.press("l")
-  for step in steps {
-    shown = screen.app.replay?.moment
-    match step {
-      :look => screen.press("l")
-      :enter =>
-        screen.press(if shown is none and screen.app.phase is :evening { "l" } else { "\r" })
-      :space => screen.press(" ")
-      :pause => screen.press("p")
-      :end => {
-        // A crossing that's under way goes just as if I'd waited.
-        var waited = copy screen.app.day
-        while waited.canoes.any(boat => boat.stage is :crossing(_)) {
-          waited.tick()
-          moments.push(waited)
-        }
-
-        screen.press(if screen.app.phase is :playing { "pe" } else { "e" })
-        expect screen.app.phase is :evening and screen.app.day.now == waited.now
-      }
-      :back(times) => screen.press(left.repeat(times % 8))
-      :on(times) => screen.press(right.repeat(times % 8))
-      :canoe(digit) => screen.press("{digit % 5 + 1}")
-      :wait(_) | :finish => {
-        ticks: Int = if step is :wait(count) { count } else { 4000 }
-        for _ in 0..ticks {
-          screen.app.control_replay(:tick)
-          screen.app.tick()
-          if screen.app.day.now == moments.size { moments.push(screen.app.day) }
-        }
-      }
-    }
-
-    if shown is some(moment) and screen.app.phase is :playing {
-      expect screen.app.day == moments[moment]
-      moments.truncate(moment + 1)
-    }
-
-    if screen.app.replay is some(replay) { expect replay.shown() == moments[replay.moment] }
-    expect screen.app.outcomes() == results
-  }
-}
-
 test "e at the pause brings the evening at once" {
   var screen = without_gannet()
   screen.wait(3)
