@@ -235,6 +235,29 @@ test "a day that I've ended early is printed" {
   expect printed_rows() == ["1 A gentle swell 14 0 4 140 172"]
 }
 
+test "a season that starts on a later day has the opening briefing, and prints just its days" {
+  run_as_written()
+  Env.arguments = ["--seed", "20", "--day", "3"]
+  (Terminal.columns, Terminal.rows) = (76, 20)
+  Stdin.after(1s, "\rpe\r\rpeq")
+  expect main() == 0
+  expect screens_shown()[0].contains("╭ Waiting Beyond the Breakers ─")
+  expect printed_rows()
+    == ["3 A third swell 0 0 37 0 256", "4 Spring tide 0 0 38 0 316", "Season 0 0 75 0 572"]
+}
+
+test "in a window that has become too small, one q quits and prints the day so far" {
+  run_as_written()
+  Env.arguments = ["--seed", "20"]
+  (Terminal.columns, Terminal.rows) = (76, 20)
+  Stdin.after(1s, "\r")
+  Terminal.after(2s, 75, 20)
+  Signals.after(2s, :winch)
+  Stdin.after(3s, "q")
+  expect main() == 0
+  expect printed_rows() == ["1 A gentle swell 0 0 18 0 172"]
+}
+
 test "after n, quitting prints just the day that was kept" {
   set_time_limit(120s)
   run_as_written()

@@ -42,6 +42,20 @@ pub fn Screen.dialog(edit self) -> Text {
   squeezed(text.lines().filter_map(line => line.split_text("│").get(1)).join(" "))
 }
 
+pub fn Screen.dialog_title(edit self) -> Text {
+  text = @text()
+  top = text.cut_text("╭").1 else panic("no dialog is open")
+  squeezed(top.cut_text("╮").0.replace("─", ""))
+}
+
+// The three lines of a canoe's card, by its number.
+pub fn Screen.card(edit self, number: Size) -> List<Text> {
+  picture = pictures.read_back(@frame())
+  width = picture.columns / 5
+  column = picture.strip((number - 1) * width, width)
+  List.filled_by(3, line => squeezed(column.line(picture.rows - 5 + line)))
+}
+
 // It's the line above the keys.
 pub fn Screen.status_line(edit self) -> Text {
   frame = @frame()

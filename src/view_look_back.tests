@@ -37,6 +37,13 @@ test "l opens a replay that I can move, play and leave" {
   expect screen.text() == shown and screen.app == before
 }
 
+test "the header says whether it's of the day or of a practice" {
+  var screen = looking_back(gannet_at(26s))
+  expect screen.text().starts_with("Day 1 · Look back: 0.50 s")
+  screen.press("\r pel")
+  expect screen.text().starts_with("Practice · Look back: 0.50 s")
+}
+
 test "l does nothing except at an evening" {
   var screen = Screen.new()
   screen.finish(gannet_at(24s))

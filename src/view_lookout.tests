@@ -2,6 +2,21 @@
 import ./canoe
 import ./screens { Screen, usual_window }
 import ./sea
+import ./tries { ticks }
+
+test "she says not yet, calls while the lull lasts, and then says not yet again" {
+  not_yet = "Lookout: Not yet. Watch the floats for a lull."
+  var screen = Screen.new()
+  screen.press("\r")
+  expect screen.status_line() == not_yet
+  screen.wait(2)
+  for _ in ticks(100ms)..=ticks(9.8s) {
+    expect screen.status_line() == " Lookout: Now! Send Tern!"
+    screen.wait(1)
+  }
+
+  expect screen.app.day.now == ticks(9.85s) and screen.status_line() == not_yet
+}
 
 test "a beginner who obeys the lookout, half a second late, lands everything" {
   set_time_limit(120s)

@@ -1,7 +1,9 @@
 // A day in play: the clock, and the keys that choose and signal.
 import extra/term_ui as ui
+import extra/tui { Color }
 import ./canoe
-import ./screens { Screen, left, right, usual_window }
+import ./pictures
+import ./screens { Screen, gannet_at, left, right, usual_window }
 import ./season
 import ./tries
 
@@ -30,6 +32,17 @@ test "a timer that's late doesn't jump the game ahead" {
   screen.session.advance(5s)
   _ = screen.text()
   expect screen.app.day.now == 1
+}
+
+test "the time until dusk turns red for its last 20 seconds" {
+  (time, words, color): (Duration, Str, Color) =
+    each((129.95s, "Dusk in 21s", :usual), (130s, "Dusk in 20s", :red))
+
+  var screen = Screen.new()
+  screen.press("\r")
+  screen.skip(tries.ticks(time))
+  corner = pictures.read_back(screen.frame()).strip(76 - words.size, words.size)
+  expect corner.line(1) == words and corner.cells[1].all(cell => cell.style.color == color)
 }
 
 test "Space signals the chosen canoe, and a press while the gap is in use is forgotten" {
@@ -61,6 +74,13 @@ test "the card that's lit is the canoe that Space will signal" {
   expect ui.highlighted_text(screen.frame()).contains(title)
   screen.press(" ")
   expect screen.app.day.canoes[title[0] - '1'].stage == :crossing(0)
+}
+
+test "the status line says when every canoe has had its signal" {
+  var screen = Screen.new()
+  screen.pause_at(29s, gannet_at(26s))
+  screen.press("p")
+  expect screen.status_line() == "Every canoe has had its signal."
 }
 
 type Key = Int where 0 <= it <= 12

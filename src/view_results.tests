@@ -5,6 +5,23 @@ import ./screens { Screen, gannet_at, usual_window }
 import ./sea
 import ./season
 
+test "the evening and the next briefing are titled by their days, with no more instructions" {
+  var screen = Screen.new()
+  screen.finish(gannet_at(26s))
+  expect screen.dialog_title() == "The end of day 1"
+  screen.press("\r")
+  expect screen.dialog_title() == "Day 2: Full nets"
+  expect screen.dialog().starts_with(season.plan(2).advice)
+}
+
+test "the evening shows a canoe that lost everything" {
+  var screen = Screen.new()
+  screen.finish(gannet_at(23s))
+  expect screen.card(3) == ["3 Gannet", "××××", "0 coins"]
+  expect screen.status_line() == "Gannet lands 0 baskets for 0 coins."
+  expect screen.dialog().contains("1 A gentle swell 14 4 0 140 172")
+}
+
 test "the briefing gives my best once I've finished the day" {
   var screen = Screen.new()
   expect screen.dialog().contains("The score to match is 172 coins.")
