@@ -73,7 +73,7 @@ fn time_on_bar(load: Load) -> (Int, Int) {
   claim canoe.distance_after(load, (result.1 - 1) * ticks_per_second) >= bar_inside
 
   enters = canoe.ticks_to(load, bar_outside) / ticks_per_second
-  (enters, seconds(canoe.ticks_to(load, bar_inside - 1)))
+  (enters, seconds(canoe.ticks_to_clear(load)))
 }
 
 // No breaker can catch a canoe outside the time that its card gave.

@@ -58,12 +58,33 @@ pub fn ticks_to(load: Load, distance: Int) -> Int {
   ((waiting_distance - distance) * pace(load)).ceil_div(10)
 }
 
+// How many ticks after its signal a canoe has cleared the gap, so that the next one may go. Waves
+// still break at `bar_inside` itself, so that's when it's one meter nearer the beach.
+pub fn ticks_to_clear(load: Load) -> Int {
+  claim result == cleared_at(load, 0)
+
+  ticks_to(load, bar_inside - 1)
+}
+
+// For the claims: the first moment at which a canoe that was signaled at `since` is past the bar.
+// It doesn't call `ticks_to_clear`, so that one slip can't change both.
+pub spec fn cleared_at(load: Load, since: Int) -> Int {
+  claim distance_after(load, result - since) < bar_inside
+  claim distance_after(load, result - since - 1) >= bar_inside
+
+  since + ticks_to(load, bar_inside - 1)
+}
+
+pub spec fn Canoe.has_cleared(self, moment: Int) -> Bool {
+  @signaled_at is some(since) and cleared_at(@load, since) <= moment
+}
+
 pub proof fn heavier_takes_longer(light: Load, heavy: Load) {
   require light < heavy
 
   claim ticks_to(light, 0) < ticks_to(heavy, 0)
-  claim ticks_to(light, bar_inside - 1) - ticks_to(light, bar_outside)
-    < ticks_to(heavy, bar_inside - 1) - ticks_to(heavy, bar_outside)
+  claim ticks_to_clear(light) - ticks_to(light, bar_outside)
+    < ticks_to_clear(heavy) - ticks_to(heavy, bar_outside)
 }
 
 pub fn Canoe.distance(self, now: Int) -> Int {
@@ -187,7 +208,7 @@ pub spec fn course(waters: Sea, load: Load, since: Size, now: Size) -> Canoe {
 
 // Whether it's light at `since`, and a canoe signaled then has lost nothing as it leaves the bar.
 pub spec fn is_dry(waters: Sea, load: Load, since: Size) -> Bool {
-  since < dusk and course(waters, load, since, since + ticks_to(load, bar_inside - 1) - 1).lost == 0
+  since < dusk and course(waters, load, since, cleared_at(load, since) - 1).lost == 0
 }
 
 pub proof fn losses_only_grow(waters: Sea, load: Load, since: Size, earlier: Size, later: Size) {
@@ -203,7 +224,7 @@ pub proof fn dry_canoes_stay_dry(waters: Sea, load: Load, since: Size, now: Size
 
   claim course(waters, load, since, now).lost == 0
 
-  last_on_bar = since + ticks_to(load, bar_inside - 1) - 1
+  last_on_bar = cleared_at(load, since) - 1
   if now <= last_on_bar {
     losses_only_grow(waters, load, since, now, last_on_bar)
   } else {

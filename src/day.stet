@@ -1,7 +1,7 @@
 // One day's play: the sea, the clock and the fleet.
 import ./canoe { Canoe, Load }
 import ./market
-import ./sea { Sea, bar_inside, dusk }
+import ./sea { Sea, dusk }
 
 pub type Day {
   pub readonly sea: Sea,
@@ -10,13 +10,7 @@ pub type Day {
   // Whether the player has ended it. No moment that's looked back on has this set.
   pub readonly is_ended_early: Bool = false,
 }
-  // The gap takes one canoe at a time.
-  claim every i in 0..@canoes.size {
-    every j in 0..i {
-      not (is_outside(@canoes[i], @now) and is_outside(@canoes[j], @now))
-    }
-  }
-  // That has been so all day.
+  // The gap takes one canoe at a time, and has done so all day.
   claim every i in 0..@canoes.size {
     every j in 0..@canoes.size { i == j or took_turns(@canoes[i], @canoes[j]) }
   }
@@ -47,16 +41,10 @@ pub type Day {
     }
   }
 
-// Whether a canoe has been signaled, and hasn't yet had the time that it needs to clear the bar.
-spec fn is_outside(boat: Canoe, now: Int) -> Bool {
-  boat.stage is :crossing(since) and now - since < canoe.ticks_to(boat.load, bar_inside - 1)
-}
-
-// Whether one of two canoes had cleared the bar before the other was signaled, if both were.
+// Whether one of two canoes had cleared the gap before the other was signaled, if both were.
 spec fn took_turns(one: Canoe, other: Canoe) -> Bool {
   (some(first), some(second)) = (one.signaled_at, other.signaled_at) else return true
-  first + canoe.ticks_to(one.load, bar_inside - 1) <= second
-    or second + canoe.ticks_to(other.load, bar_inside - 1) <= first
+  one.has_cleared(second) or other.has_cleared(first)
 }
 
 spec fn keeps_course(before: Canoe, after: Canoe, then: Int, now: Int) -> Bool {
@@ -87,9 +75,9 @@ pub fn Day.new(take waters: Sea, loads: [Load]) -> Day {
   Day { sea: waters, canoes: loads.map(load => Canoe.new(load)) }
 }
 
-// Whether a canoe has been signaled and isn't past the bar yet.
+// Whether a canoe has been signaled and hasn't cleared the gap yet.
 pub fn Day.is_in_gap(self, boat: Canoe) -> Bool {
-  boat.stage is :crossing(_) and boat.distance(@now) >= bar_inside
+  boat.stage is :crossing(since) and @now - since < canoe.ticks_to_clear(boat.load)
 }
 
 // Whether any canoe has been signaled and hasn't landed.

@@ -3,7 +3,7 @@
 import ./canoe { Canoe, Load }
 import ./day { Day }
 import ./market
-import ./sea { Sea, bar_inside, dusk }
+import ./sea { Sea, dusk }
 
 // She only calls a lull that would forgive a signal this many ticks late.
 const reaction_ticks = 15
@@ -16,7 +16,7 @@ pub fn crosses_dry(waters: Sea, load: Load, start: Size) -> Bool {
 
   var boat = Canoe.new(load)
   boat.start(start)
-  for ticks in 1..canoe.ticks_to(load, bar_inside - 1) {
+  for ticks in 1..canoe.ticks_to_clear(load) {
     invariant boat == canoe.course(waters, load, start, start + ticks - 1) and boat.lost == 0
 
     boat.advance(waters, start + ticks)
@@ -25,7 +25,7 @@ pub fn crosses_dry(waters: Sea, load: Load, start: Size) -> Bool {
       load,
       start,
       start + ticks,
-      start + canoe.ticks_to(load, bar_inside - 1) - 1,
+      canoe.cleared_at(load, start) - 1,
     )
     if boat.lost > 0 { return false }
   }
@@ -46,16 +46,12 @@ spec fn goes_before(fleet: [Canoe], one: Size, other: Size) -> Bool {
       or (fleet[one].load == fleet[other].load and one < other))
 }
 
-spec fn has_cleared(boat: Canoe, moment: Int) -> Bool {
-  boat.signaled_at is some(since) and since + canoe.ticks_to(boat.load, bar_inside - 1) <= moment
-}
-
 // Whether a canoe has a lull at a moment when all that go before it have cleared the gap.
 spec fn is_due(waters: Sea, fleet: [Canoe], index: Size, moment: Int) -> Bool {
   index < fleet.size
     and is_lull(waters, fleet[index].load, moment)
     and every other in 0..fleet.size {
-      if goes_before(fleet, other, index) { has_cleared(fleet[other], moment) }
+      if goes_before(fleet, other, index) { fleet[other].has_cleared(moment) }
     }
 }
 

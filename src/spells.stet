@@ -2,7 +2,7 @@
 import ./canoe { Canoe }
 import ./day { Day }
 import ./lookout
-import ./sea { bar_inside, dusk }
+import ./sea { dusk }
 
 // A shorter run of safe moments is too brief to aim for.
 const least_moments = 16
@@ -14,15 +14,11 @@ pub data Spell { first: Size, last: Size }
 fn cleared_ahead(other: Canoe, boat: Canoe) -> Size {
   since = other.signaled_at else return 0
   if boat.signaled_at is some(own) and own <= since { return 0 }
-  since + canoe.ticks_to(other.load, bar_inside - 1)
+  since + canoe.ticks_to_clear(other.load)
 }
 
 spec fn went_before(other: Canoe, boat: Canoe) -> Bool {
   other.signaled_at is some(since) and (not (boat.signaled_at is some(own) and own <= since))
-}
-
-spec fn cleared_at(boat: Canoe) -> Int {
-  (boat.signaled_at else 0) + canoe.ticks_to(boat.load, bar_inside - 1)
 }
 
 // A canoe that was never signaled comes after all those that were.
@@ -31,11 +27,11 @@ pub fn turn_start(tried: Day, index: Size) -> Size {
 
   // It's the first moment at which every canoe that went before this one has cleared the gap.
   claim every other in tried.canoes {
-    if went_before(other, tried.canoes[index]) { cleared_at(other) <= result }
+    if went_before(other, tried.canoes[index]) { other.has_cleared(result) }
   }
 
   claim result == 0 or any other in tried.canoes {
-    went_before(other, tried.canoes[index]) and cleared_at(other) == result
+    went_before(other, tried.canoes[index]) and not other.has_cleared(result - 1)
   }
 
   claim if tried.is_over() { result <= tried.now }
