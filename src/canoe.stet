@@ -39,6 +39,11 @@ pub fn Canoe.new(load: Load) -> Canoe {
   Canoe { load, aboard: load }
 }
 
+// Whether two fleets came back with the same loads, canoe by canoe.
+pub spec fn is_same_catch(one: [Canoe], other: [Canoe]) -> Bool {
+  one.size == other.size and every i in 0..one.size { one[i].load == other[i].load }
+}
+
 // How many ticks it takes to paddle ten meters. Spilling baskets doesn't change it, since the water
 // that comes aboard weighs as much.
 fn pace(load: Load) -> Int { 20 + 4 * load }

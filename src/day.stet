@@ -1,5 +1,5 @@
 // One day's play: the sea, the clock and the fleet.
-import ./canoe { Canoe, Load }
+import ./canoe { Canoe, Load, is_same_catch }
 import ./market
 import ./sea { Sea, dusk }
 
@@ -33,12 +33,9 @@ pub type Day {
   }
   // These also bind any action that's added later. None changes the sea or the catch, or stops,
   // hurries or turns back a canoe.
-  claim every method { @sea == old @sea and @canoes.size == old @canoes.size }
+  claim every method { @sea == old @sea and is_same_catch(@canoes, old @canoes) }
   claim every method {
-    every i in 0..@canoes.size {
-      @canoes[i].load == old @canoes[i].load
-        and keeps_course(old @canoes[i], @canoes[i], old @now, @now)
-    }
+    every i in 0..@canoes.size { keeps_course(old @canoes[i], @canoes[i], old @now, @now) }
   }
 
 // Whether one of two canoes had cleared the gap before the other was signaled, if both were.
@@ -120,8 +117,7 @@ pub fn Day.signal(edit self, index: Size) {
 pub fn Day.tick(edit self) {
   require not @is_ended_early
 
-  claim @sea == old @sea and @now == old @now + 1 and @canoes.size == old @canoes.size
-  claim every i in 0..@canoes.size { @canoes[i].load == old @canoes[i].load }
+  claim @sea == old @sea and @now == old @now + 1 and is_same_catch(@canoes, old @canoes)
 
   // Looking back at this moment will show it exactly as it is.
   claim @as_at(@now) == self

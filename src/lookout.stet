@@ -1,6 +1,6 @@
 // The old lookout, who never misreads the sea. She shows that a day can be won, sets the score to
 // match, and calls the lulls for a beginner.
-import ./canoe { Canoe, Load }
+import ./canoe { Canoe, Load, is_same_catch }
 import ./day { Day }
 import ./market
 import ./sea { Sea, dusk }
@@ -125,7 +125,7 @@ fn next_call(today: Day) -> Size? {
 // Signals a canoe as late as her call allows.
 fn signal_late(edit today: Day, index: Size) {
   claim today.sea == old today.sea and today.now == old today.now + 15
-  claim has_same_loads(today.canoes, old today.canoes)
+  claim is_same_catch(today.canoes, old today.canoes)
   claim not today.is_ended_early
   claim index < today.canoes.size and old today.canoes[index].stage is :waiting
   claim every i in 0..today.canoes.size {
@@ -138,7 +138,7 @@ fn signal_late(edit today: Day, index: Size) {
 }
 
 fn take_turn(edit today: Day) {
-  claim today.sea == old today.sea and has_same_loads(today.canoes, old today.canoes)
+  claim today.sea == old today.sea and is_same_catch(today.canoes, old today.canoes)
   claim if is_hers(old today) { is_hers(today) }
 
   if next_call(today) is some(index) { signal_late(edit today, index) }
@@ -150,8 +150,7 @@ fn take_turn(edit today: Day) {
 // allows, so that a player who follows it can't do worse.
 pub fn play(take today: Day) -> Day {
   // She has the same sea and the same catch as the player.
-  claim result.sea == old today.sea and result.canoes.size == old today.canoes.size
-  claim every i in 0..result.canoes.size { result.canoes[i].load == old today.canoes[i].load }
+  claim result.sea == old today.sea and is_same_catch(result.canoes, old today.canoes)
 
   // Each of her signals is exactly 0.75 seconds after its canoe was first due.
   claim if (old today).is_morning() {
@@ -167,13 +166,9 @@ pub fn play(take today: Day) -> Day {
   today
 }
 
-pub spec fn has_same_loads(one: [Canoe], other: [Canoe]) -> Bool {
-  one.size == other.size and every i in 0..one.size { one[i].load == other[i].load }
-}
-
 // An earlier signal clears the gap earlier, so the next canoe is due no later either.
 proof fn never_behind_her(waters: Sea, mine: [Canoe], hers: [Canoe], until: Size) {
-  require has_same_loads(mine, hers) and follows_calls(waters, mine)
+  require is_same_catch(mine, hers) and follows_calls(waters, mine)
   require takes_her_time(waters, hers)
 
   claim every i in 0..hers.size {
@@ -219,7 +214,7 @@ proof fn earnings_add_up(mine: [Canoe], hers: [Canoe]) {
 // `fleet` is my canoes, listed so that any with the same load are in the order that I took them.
 pub proof fn keeping_up_pays_as_well(mine: Day, fleet: [Canoe], hers: Day) {
   require mine.is_over() and is_permutation(fleet, mine.canoes) and follows_calls(mine.sea, fleet)
-  require has_same_loads(fleet, hers.canoes) and takes_her_time(mine.sea, hers.canoes)
+  require is_same_catch(fleet, hers.canoes) and takes_her_time(mine.sea, hers.canoes)
   require every boat in hers.canoes { boat.landed == boat.load }
 
   claim every boat in mine.canoes { boat.landed == boat.load }

@@ -111,14 +111,14 @@ pub proof fn the_score_can_be_matched(seed: Int, number: DayNumber, mine: Day, f
       and hers.tally() returns _
       and mine.tally() returns tally
       and mine.sea == dealt.day.sea
-      and lookout.has_same_loads(fleet, dealt.day.canoes) {
+      and canoe.is_same_catch(fleet, dealt.day.canoes) {
     tally.coins >= dealt.par and every boat in mine.canoes { boat.landed == boat.load }
   }
 
   if deal(seed, number) returns dealt
       and lookout.play(dealt.day) returns hers
       and mine.sea == dealt.day.sea
-      and lookout.has_same_loads(fleet, dealt.day.canoes) {
+      and canoe.is_same_catch(fleet, dealt.day.canoes) {
     lookout.keeping_up_pays_as_well(mine, fleet, hers)
   }
 }

@@ -1,5 +1,5 @@
 // When it would have been safe to signal a canoe, in a try that has been played.
-import ./canoe { Canoe }
+import ./canoe { Canoe, is_same_catch }
 import ./day { Day }
 import ./lookout
 import ./sea { dusk }
@@ -94,17 +94,11 @@ pub fn find(tried: Day, index: Size) -> List<Spell> {
   found
 }
 
-// Whether two days have the same sea and the same catch.
-spec fn is_same_deal(tried: Day, again: Day) -> Bool {
-  again.sea == tried.sea
-    and again.canoes.size == tried.canoes.size
-    and every i in 0..tried.canoes.size { again.canoes[i].load == tried.canoes[i].load }
-}
-
 // `again` is the day played once more, with just the signals that went before this canoe's, and
 // not yet ended.
 pub proof fn a_signal_in_a_spell_is_taken(tried: Day, index: Size, spell: Spell, again: Day) {
-  require index < tried.canoes.size and is_same_deal(tried, again) and not again.is_ended_early
+  require again.sea == tried.sea and is_same_catch(again.canoes, tried.canoes)
+  require index < tried.canoes.size and not again.is_ended_early
   require every i in 0..tried.canoes.size {
     boat = tried.canoes[i]
     again.canoes[i].signaled_at
@@ -118,7 +112,8 @@ pub proof fn a_signal_in_a_spell_is_taken(tried: Day, index: Size, spell: Spell,
 
 // `again` is the day played once more, for however long and with any other signals.
 pub proof fn a_signal_in_a_spell_loses_nothing(tried: Day, index: Size, spell: Spell, again: Day) {
-  require index < tried.canoes.size and is_same_deal(tried, again)
+  require again.sea == tried.sea and is_same_catch(again.canoes, tried.canoes)
+  require index < tried.canoes.size
 
   boat = again.canoes[index]
   claim if find(tried, index).has(spell)
