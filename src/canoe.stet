@@ -237,6 +237,25 @@ pub proof fn dry_canoes_stay_dry(waters: Sea, load: Load, since: Size, now: Size
   }
 }
 
+// Whether a canoe that's signaled at `start` would lose nothing.
+pub fn crosses_dry(waters: Sea, load: Load, start: Size) -> Bool {
+  require start < dusk
+
+  claim result == is_dry(waters, load, start)
+
+  var boat = Canoe.new(load)
+  boat.start(start)
+  for ticks in 1..ticks_to_clear(load) {
+    invariant boat == course(waters, load, start, start + ticks - 1) and boat.lost == 0
+
+    boat.advance(waters, start + ticks)
+    proof losses_only_grow(waters, load, start, start + ticks, cleared_at(load, start) - 1)
+    if boat.lost > 0 { return false }
+  }
+
+  true
+}
+
 // What the canoe's signal and the sea make of it at a moment, before any signal given in it.
 pub spec fn Canoe.history(self, waters: Sea, moment: Size) -> Canoe {
   if @signaled_at is some(since) and since < moment { return course(waters, @load, since, moment) }

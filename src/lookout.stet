@@ -8,31 +8,6 @@ import ./sea { Sea, dusk }
 // She only calls a lull that would forgive a signal this many ticks late.
 const reaction_ticks = 15
 
-// Whether a canoe that's signaled at `start` would lose nothing.
-pub fn crosses_dry(waters: Sea, load: Load, start: Size) -> Bool {
-  require start < dusk
-
-  claim result == canoe.is_dry(waters, load, start)
-
-  var boat = Canoe.new(load)
-  boat.start(start)
-  for ticks in 1..canoe.ticks_to_clear(load) {
-    invariant boat == canoe.course(waters, load, start, start + ticks - 1) and boat.lost == 0
-
-    boat.advance(waters, start + ticks)
-    proof canoe.losses_only_grow(
-      waters,
-      load,
-      start,
-      start + ticks,
-      canoe.cleared_at(load, start) - 1,
-    )
-    if boat.lost > 0 { return false }
-  }
-
-  true
-}
-
 // Whether a signal at this moment would lose nothing, and so would one up to 0.75 seconds later.
 spec fn is_lull(waters: Sea, load: Load, moment: Int) -> Bool {
   0 <= moment < dusk and every late in moment..=moment + 15 { canoe.is_dry(waters, load, late) }
@@ -91,7 +66,9 @@ pub fn calls(today: Day, index: Size) -> Bool {
 
   if today.refusal(index) is not none or today.now + reaction_ticks >= dusk { return false }
   for delay in 0..=reaction_ticks {
-    if not crosses_dry(today.sea, today.canoes[index].load, today.now + delay) { return false }
+    if not canoe.crosses_dry(today.sea, today.canoes[index].load, today.now + delay) {
+      return false
+    }
   }
 
   true

@@ -1,7 +1,6 @@
 // When it would have been safe to signal a canoe, in a try that has been played.
 import ./canoe { Canoe, is_same_catch }
 import ./day { Day }
-import ./lookout
 import ./sea { dusk }
 
 // A shorter run of safe moments is too brief to aim for.
@@ -80,7 +79,7 @@ pub fn find(tried: Day, index: Size) -> List<Spell> {
     invariant every spell in found { spell.last < first }
 
     var end = first
-    while end < dusk and lookout.crosses_dry(tried.sea, load, end) {
+    while end < dusk and canoe.crosses_dry(tried.sea, load, end) {
       invariant first <= end <= dusk
         and every moment in first..end { is_safe(tried, index, turn, moment) }
 

@@ -26,7 +26,7 @@ test "Gannet's first spell is the same wherever it was signaled" {
 
 test "a run of twelve safe moments is too short" {
   tried = played(3, [(0, 2s)])
-  for moment in 0..12 { expect lookout.crosses_dry(tried.sea, 12, moment) }
+  for moment in 0..12 { expect canoe.crosses_dry(tried.sea, 12, moment) }
   expect find(tried, 0)[..2] == [spell(13.35s, 18.55s), spell(31.45s, 32.6s)]
 }
 
