@@ -209,6 +209,9 @@ pub fn Day.tally(self) -> Tally {
   claim result.landed == @canoes.sum(boat => boat.landed)
   claim result.lost == @canoes.sum(boat => boat.lost)
   claim result.coins == @canoes.sum(boat => earnings(boat))
+  claim if result.lost == 0 and result.aboard == 0 {
+    every boat in @canoes { boat.landed == boat.load }
+  }
 
   Tally {
     landed: @canoes.sum(boat => boat.landed),

@@ -1,4 +1,4 @@
-import ./sea { Tide }
+import ./sea { Sea, Tide }
 import ./seas { two_swells }
 import ./tries { play_out, wait, would_land_all }
 

@@ -1,6 +1,6 @@
 // The five days of a season, and how a seed deals each one's sea and catch.
 import random
-import ./canoe { Canoe, Load }
+import ./canoe { Load }
 import ./day { Day }
 import ./lookout
 import ./sea { Height, Sea, Swell, Tide }
@@ -97,28 +97,5 @@ pub fn deal(seed: Int, number: DayNumber) -> Deal {
     proposed = propose(plan(number), edit rng)
     tally = lookout.play(proposed).tally()
     if tally.lost == 0 and tally.aboard == 0 { return Deal { day: proposed, par: tally.coins } }
-  }
-}
-
-// If I follow the lookout's calls, I land every basket and make at least the score to match.
-// `fleet` is my canoes, listed so that any with the same load are in the order that I took them.
-pub proof fn the_score_can_be_matched(seed: Int, number: DayNumber, mine: Day, fleet: [Canoe]) {
-  require mine.is_over() and is_permutation(fleet, mine.canoes)
-  require lookout.follows_calls(mine.sea, fleet)
-
-  claim if deal(seed, number) returns dealt
-      and lookout.play(dealt.day) returns hers
-      and hers.tally() returns _
-      and mine.tally() returns tally
-      and mine.sea == dealt.day.sea
-      and canoe.is_same_catch(fleet, dealt.day.canoes) {
-    tally.coins >= dealt.par and every boat in mine.canoes { boat.landed == boat.load }
-  }
-
-  if deal(seed, number) returns dealt
-      and lookout.play(dealt.day) returns hers
-      and mine.sea == dealt.day.sea
-      and canoe.is_same_catch(fleet, dealt.day.canoes) {
-    lookout.keeping_up_pays_as_well(mine, fleet, hers)
   }
 }
