@@ -3,17 +3,15 @@ import ./canoe
 import ./day { Day, Tally }
 import ./replay { Control, Replay }
 import ./sea
-import ./season { DayNumber }
+import ./season { DayNumber, Outcome }
 
 pub type Phase = briefing | playing | paused | evening
-
-pub data Outcome { number: DayNumber, tally: Tally, par: Int }
 
 pub type App {
   pub readonly seed: Int,
   pub readonly number: DayNumber,
   pub readonly day: Day,
-  pub readonly par: Int,
+  pub readonly score_to_match: Int,
   pub readonly phase: Phase = :briefing,
   // The canoe that the next signal is for, or none once they've all been signaled.
   pub readonly chosen: Size? = 0,
@@ -27,7 +25,7 @@ pub type App {
 }
   // Whatever has been pressed, the sea and the score to match are the ones that the seed dealt.
   claim @day.sea == season.deal(@seed, @number).day.sea
-  claim @par == season.deal(@seed, @number).par
+  claim @score_to_match == season.deal(@seed, @number).score_to_match
   claim every method { @seed == old @seed }
   // Only going on to the next day changes the season's earlier results.
   claim every method except [next_day] { @number == old @number and @earlier == old @earlier }
@@ -97,11 +95,13 @@ pub fn App.new(seed: Int, number: DayNumber) -> App {
   claim result.outcomes().is_empty()
 
   dealt = season.deal(seed, number)
-  App { seed, number, day: dealt.day, par: dealt.par }
+  App { seed, number, day: dealt.day, score_to_match: dealt.score_to_match }
 }
 
 // The try that's on the screen, as far as it has been played.
-pub fn App.this_try(self) -> Outcome { Outcome { number: @number, tally: @day.tally(), par: @par } }
+pub fn App.this_try(self) -> Outcome {
+  Outcome { number: @number, tally: @day.tally(), score_to_match: @score_to_match }
+}
 
 // The earlier try that stays as today's result, unless this one counts, and has finished with more
 // coins.
@@ -122,8 +122,11 @@ pub fn App.outcomes(self) -> List<Outcome> {
   claim result.size == @earlier.size + if @phase is :briefing and @best() is none { 0 } else { 1 }
   claim every i in 0..@earlier.size { result[i] == @earlier[i] }
   claim if result.size > @earlier.size {
-    result[@earlier.size]
-      == Outcome { number: @number, tally: @best() else @day.tally(), par: @par }
+    result[@earlier.size] == Outcome {
+      number: @number,
+      tally: @best() else @day.tally(),
+      score_to_match: @score_to_match,
+    }
   }
 
   claim every i in 0..result.size {
@@ -132,7 +135,7 @@ pub fn App.outcomes(self) -> List<Outcome> {
   }
 
   if @best() is some(tally) {
-    return copy @earlier + [Outcome { number: @number, tally, par: @par }]
+    return copy @earlier + [Outcome { number: @number, tally, score_to_match: @score_to_match }]
   }
 
   if @phase is :briefing { copy @earlier } else { copy @earlier + [@this_try()] }
@@ -230,7 +233,9 @@ pub fn App.next_day(edit self) {
   claim @number == old @number + 1 and @day == season.deal(@seed, @number).day
   claim @phase is :briefing and @best() is none and not @is_practice
   claim (old self).best() is some(tally)
-    and @earlier == old @earlier + [Outcome { number: old @number, tally, par: old @par }]
+    and @earlier
+      == old @earlier
+        + [Outcome { number: old @number, tally, score_to_match: old @score_to_match }]
 
   self = App { ..App.new(@seed, @number + 1), earlier: @outcomes() }
 }

@@ -18,12 +18,12 @@ test "the season's results have each day once, however often it was tried" {
     for _ in 0..(if number % 2 == 0 { 101 } else { 5000 }) { app.tick() }
     app.pause()
     app.retry()
-    idle = Outcome { number, tally: dealt.day.tally(), par: dealt.par }
+    idle = Outcome { number, tally: dealt.day.tally(), score_to_match: dealt.score_to_match }
     expect app.day == dealt.day
     expect app.outcomes() == if number % 2 == 0 { copy results } else { copy results + [idle] }
 
     app.play_carelessly()
-    careless = Outcome { number, tally: app.day.tally(), par: dealt.par }
+    careless = Outcome { number, tally: app.day.tally(), score_to_match: dealt.score_to_match }
     results.push(if number % 2 == 0 or careless.tally.coins > 0 { careless } else { idle })
     expect app.outcomes() == results
     if number < season.last_day { app.next_day() }

@@ -1,7 +1,6 @@
 // The evening's reckoning, in words and as a table.
-import ./app { Outcome }
 import ./day { Tally }
-import ./season
+import ./season { Outcome }
 
 pub fn verdict(outcome: Outcome, is_ended_early: Bool = false) -> Text {
   tally = outcome.tally
@@ -18,14 +17,18 @@ pub fn verdict(outcome: Outcome, is_ended_early: Bool = false) -> Text {
     "Every basket is on the beach."
   }
 
-  "{haul} {praise(tally.coins, outcome.par)}"
+  "{haul} {praise(tally.coins, outcome.score_to_match)}"
 }
 
-fn praise(coins: Int, par: Int) -> Str {
-  if coins > par { return "You beat the old lookout!" }
-  if coins == par { return "You matched the old lookout!" }
-  if coins * 10 >= par * 9 { return "The old lookout nods." }
-  if coins * 4 >= par * 3 { "The crews will trust you again." } else { "The crews are muttering." }
+fn praise(coins: Int, score_to_match: Int) -> Str {
+  if coins > score_to_match { return "You beat the old lookout!" }
+  if coins == score_to_match { return "You matched the old lookout!" }
+  if coins * 10 >= score_to_match * 9 { return "The old lookout nods." }
+  if coins * 4 >= score_to_match * 3 {
+    "The crews will trust you again."
+  } else {
+    "The crews are muttering."
+  }
 }
 
 pub fn best_stands(tried: Tally, best: Tally, is_practice: Bool) -> Text {
@@ -39,7 +42,7 @@ pub fn ledger(outcomes: [Outcome]) -> List<Text> {
   lines.push(line("Day", ["Landed", "Lost", "Aboard", "Coins", "Lookout"]))
   for outcome in outcomes {
     tally = outcome.tally
-    numbers = [tally.landed, tally.lost, tally.aboard, tally.coins, outcome.par]
+    numbers = [tally.landed, tally.lost, tally.aboard, tally.coins, outcome.score_to_match]
     lines.push(
       line("{outcome.number} {season.plan(outcome.number).title}", numbers.map(n => "{n}"))
     )

@@ -1,9 +1,9 @@
-const first = Outcome { number: 1, tally: Tally { landed: 19, coins: 186 }, par: 185 }
+const first = Outcome { number: 1, tally: Tally { landed: 19, coins: 186 }, score_to_match: 185 }
 
 const second = Outcome {
   number: 2,
   tally: Tally { landed: 20, lost: 5, aboard: 9, coins: 170 },
-  par: 293,
+  score_to_match: 293,
 }
 
 test "the ledger lists each day and adds them up" {

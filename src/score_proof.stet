@@ -28,7 +28,7 @@ pub proof fn the_score_can_be_matched(seed: Int, number: DayNumber, mine: Day, f
   require mine.sea == dealt.day.sea and is_same_catch(fleet, dealt.day.canoes)
 
   claim every boat in mine.canoes { boat.landed == boat.load }
-  claim if mine.tally() returns tally { tally.coins >= dealt.par }
+  claim if mine.tally() returns tally { tally.coins >= dealt.score_to_match }
 
   keeping_up_pays_as_well(mine, fleet, hers)
 }

@@ -1,7 +1,7 @@
 // The five days of a season, and how a seed deals each one's sea and catch.
 import random
 import ./canoe { Load }
-import ./day { Day }
+import ./day { Day, Tally }
 import ./lookout
 import ./sea { Height, Sea, Swell, Tide }
 
@@ -68,7 +68,10 @@ expect plans.size == last_day
 pub fn plan(number: DayNumber) -> read Plan { plans[number - 1] }
 
 // A day that's ready to play, and the coins that the lookout makes of it.
-pub data Deal { day: Day, par: Int }
+pub data Deal { day: Day, score_to_match: Int }
+
+// How a day has gone, which is its row in the ledger.
+pub data Outcome { number: DayNumber, tally: Tally, score_to_match: Int }
 
 // The main swells' periods differ by 4 ticks, which brings a set every 18 to 24 seconds.
 fn propose(today: Plan, edit rng: random.Rng) -> Day {
@@ -90,12 +93,14 @@ pub fn deal(seed: Int, number: DayNumber) -> Deal {
   // No day is rigged, and the score to match is one that she really made.
   claim result.day.is_morning()
   claim every boat in lookout.play(result.day).canoes { boat.landed == boat.load }
-  claim result.par == lookout.play(result.day).tally().coins
+  claim result.score_to_match == lookout.play(result.day).tally().coins
 
   var rng = random.stream(seed, number)
   loop {
     proposed = propose(plan(number), edit rng)
     tally = lookout.play(proposed).tally()
-    if tally.lost == 0 and tally.aboard == 0 { return Deal { day: proposed, par: tally.coins } }
+    if tally.lost == 0 and tally.aboard == 0 {
+      return Deal { day: proposed, score_to_match: tally.coins }
+    }
   }
 }

@@ -17,7 +17,7 @@ test "every basket of a dealt day can be landed" {
   number: DayNumber = each(1..=last_day)
   dealt = deal(each(0, 1, -1, Int.max_value()), number)
   tally = lookout.play(dealt.day).tally()
-  expect tally.landed == dealt.day.tally().aboard and tally.coins == dealt.par
+  expect tally.landed == dealt.day.tally().aboard and tally.coins == dealt.score_to_match
   expect dealt.day.now == 0 and dealt.day.canoes.size == plan(number).loads.size
 }
 
@@ -54,7 +54,7 @@ test "reading the sea pays much better than ignoring it" {
   var careful = 0, blind = 0
   for seed in 0..10 {
     dealt = deal(seed, number)
-    careful += dealt.par
+    careful += dealt.score_to_match
     blind += play_blindly(dealt.day).coins
   }
 
@@ -68,7 +68,7 @@ test "three seasons' scores to match" {
     (20, [172, 311, 256, 316, 330]),
   )
 
-  expect List.filled_by(last_day, at => deal(seed, at + 1).par) == scores
+  expect List.filled_by(last_day, at => deal(seed, at + 1).score_to_match) == scores
 }
 
 // Up to 0.75 seconds.
@@ -102,9 +102,9 @@ test "within 0.75 seconds of her calls, I land every basket and make at least th
   for number in 1..=last_day {
     dealt = deal(seed, number)
     mine = follow_calls(dealt.day, lateness, takes_last_of_tie)
-    expect mine.landed == dealt.day.tally().aboard and mine.coins >= dealt.par
+    expect mine.landed == dealt.day.tally().aboard and mine.coins >= dealt.score_to_match
 
     // Nor is the score any lower than it has to be.
-    expect follow_calls(dealt.day, [15; 5], takes_last_of_tie).coins == dealt.par
+    expect follow_calls(dealt.day, [15; 5], takes_last_of_tie).coins == dealt.score_to_match
   }
 }

@@ -152,7 +152,7 @@ fn briefing(edit app: App) {
 
     ui.column(() => {
       ui.text(season.plan(app.number).advice)
-      ui.text("The score to match is {app.par} coins.")
+      ui.text("The score to match is {app.score_to_match} coins.")
       if app.best() is some(best) { ui.text("Your best so far is {best.coins}.") }
     })
 

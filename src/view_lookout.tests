@@ -76,7 +76,7 @@ test "a day played well matches the lookout, and Enter brings the next" {
   var screen = Screen.new(seed: 1, size: usual_window)
   screen.play_well()
   expect screen.shows("Every basket is on the beach")
-  expect screen.app.day.tally().coins == screen.app.par
+  expect screen.app.day.tally().coins == screen.app.score_to_match
 
   // A late signal mustn't close the report.
   screen.press(" ")
@@ -88,7 +88,7 @@ test "a day played well matches the lookout, and Enter brings the next" {
 test "the score in the briefing can be matched from the keyboard, on any day" {
   set_time_limit(120s)
   var screen = Screen.new(each(1..=5))
-  expect screen.shows("The score to match is {screen.app.par} coins.")
+  expect screen.shows("The score to match is {screen.app.score_to_match} coins.")
   screen.play_well()
   expect screen.shows("Every basket is on the beach. You matched the old lookout!")
 }

@@ -1,9 +1,8 @@
 // The evening's results: which try is kept, and going on to the next day.
-import ./app
 import ./report
 import ./screens { Screen, gannet_at, usual_window }
 import ./sea
-import ./season
+import ./season { Outcome }
 
 test "the evening and the next briefing are titled by their days, with no more instructions" {
   var screen = Screen.new()
@@ -79,7 +78,7 @@ test "trying a later day again keeps the earlier one, and the evening judges the
   first = screen.app.outcomes()
   screen.press("\r")
   morning = season.deal(1, 2)
-  expect screen.shows("{morning.par} coins")
+  expect screen.shows("{morning.score_to_match} coins")
 
   screen.press("\r ")
   screen.wait(5)
@@ -91,7 +90,7 @@ test "trying a later day again keeps the earlier one, and the evening judges the
   expect screen.shows("Night has fallen")
   for line in report.ledger(first) { expect screen.shows(line) }
   screen.press("r")
-  second = app.Outcome { number: 2, tally: morning.day.tally(), par: morning.par }
+  second = Outcome { number: 2, tally: morning.day.tally(), score_to_match: morning.score_to_match }
   expect screen.app.day == morning.day and screen.app.outcomes() == first + [second]
 }
 
@@ -149,7 +148,7 @@ test "n does nothing on the last day" {
 type Move = enter | signal | pause | retry | next | end | dawdle(u8) | finish(u8)
 
 // A model of a day's result: the first of its finished tries that has the most coins.
-fn best_of(finished: [app.Outcome], number: Int) -> app.Outcome? {
+fn best_of(finished: [Outcome], number: Int) -> Outcome? {
   tries = finished.filter(it => it.number == number)
   tries.first_where(it => tries.all(other => other.tally.coins <= it.tally.coins))
 }
@@ -160,7 +159,7 @@ test "whatever is pressed, the results are each day's best finished try" (
 ) {
   set_time_limit(120s)
   var screen = Screen.new(first_day)
-  var finished = List<app.Outcome>(), number: Int = first_day
+  var finished = List<Outcome>(), number: Int = first_day
   for move in moves {
     phase = screen.app.phase
     may_go_on = number < 5 and finished.any(it => it.number == number)
@@ -184,10 +183,10 @@ test "whatever is pressed, the results are each day's best finished try" (
       }
     }
 
-    tried = app.Outcome {
+    tried = Outcome {
       number: screen.app.number,
       tally: screen.app.day.tally(),
-      par: screen.app.par,
+      score_to_match: screen.app.score_to_match,
     }
 
     has_played = phase is not :evening or move is :dawdle(_)
