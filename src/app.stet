@@ -19,9 +19,10 @@ pub type App {
   pub readonly replay: Replay? = none,
   // Whether the day on the screen was taken over from a look back, and so doesn't count.
   pub readonly is_practice: Bool = false,
+  // The results of the days before today.
   earlier: List<Outcome> = [],
-  // The best of today's finished tries, leaving out the one that's on the screen.
-  previous_best: Tally? = none,
+  // What today's result was when the try or the practice on the screen began.
+  kept_try: Tally? = none,
 }
   // Whatever has been pressed, the sea and the score to match are the ones that the seed dealt.
   claim @day.sea == season.deal(@seed, @number).day.sea
@@ -51,7 +52,7 @@ pub type App {
   }
   // A look back is of the day that has just ended, and a practice is of one that has a result.
   claim if @replay is some(open) { @phase is :evening and open.tried == @day }
-  claim if @is_practice { @previous_best is not none }
+  claim if @is_practice { @kept_try is not none }
   // Nothing that opens, happens in or leaves a look back or a practice changes any result.
   claim every method {
     if (old self).is_studying() or @is_studying() { @outcomes() == (old self).outcomes() }
@@ -70,7 +71,7 @@ pub type App {
   claim every outcome in @earlier {
     counts_all(outcome.tally, season.deal(@seed, outcome.number).day)
   }
-  claim if @previous_best is some(tally) { counts_all(tally, season.deal(@seed, @number).day) }
+  claim if @kept_try is some(tally) { counts_all(tally, season.deal(@seed, @number).day) }
   claim baskets(@day) == baskets(season.deal(@seed, @number).day)
 
 // The try with more coins, or on a tie, the earlier one.
@@ -80,7 +81,7 @@ spec fn better(earlier: Tally?, later: Tally) -> Tally? {
 
 // How many of the outcomes are from finished tries.
 spec fn App.finished_days(self) -> Int {
-  @earlier.size + if @phase is :evening or @previous_best is not none { 1 } else { 0 }
+  @earlier.size + if @phase is :evening or @kept_try is not none { 1 } else { 0 }
 }
 
 spec fn App.is_studying(self) -> Bool { @replay is not none or @is_practice }
@@ -98,23 +99,17 @@ pub fn App.new(seed: Int, number: DayNumber) -> App {
   App { seed, number, day: dealt.day, score_to_match: dealt.score_to_match }
 }
 
-// The try that's on the screen, as far as it has been played.
-pub fn App.this_try(self) -> Outcome {
-  Outcome { number: @number, tally: @day.tally(), score_to_match: @score_to_match }
-}
-
-// The earlier try that stays as today's result, unless this one counts, and has finished with more
-// coins.
-pub fn App.standing_best(self) -> Tally? {
-  previous = try @previous_best
-  if @is_practice { return previous }
-  if @phase is :evening and @day.tally().coins > previous.coins { none } else { previous }
+// Whether the try on the screen has become today's result. It has to count, be finished, and have
+// made more than the one that was kept.
+pub fn App.is_new_best(self) -> Bool {
+  if @is_practice or @phase is not :evening { return false }
+  kept = @kept_try else return true
+  @day.tally().coins > kept.coins
 }
 
 // Today's result, or none if no try has reached its evening.
 pub fn App.best(self) -> Tally? {
-  if @standing_best() is some(standing) { return standing }
-  if @phase is :evening { @day.tally() } else { none }
+  if @is_new_best() { @day.tally() } else { @kept_try }
 }
 
 // How each day has gone. Until a try is finished, today counts as far as it has been played.
@@ -134,11 +129,9 @@ pub fn App.outcomes(self) -> List<Outcome> {
       and counts_all(result[i].tally, season.deal(@seed, result[i].number).day)
   }
 
-  if @best() is some(tally) {
-    return copy @earlier + [Outcome { number: @number, tally, score_to_match: @score_to_match }]
-  }
-
-  if @phase is :briefing { copy @earlier } else { copy @earlier + [@this_try()] }
+  if @phase is :briefing and @best() is none { return copy @earlier }
+  tally = @best() else @day.tally()
+  copy @earlier + [Outcome { number: @number, tally, score_to_match: @score_to_match }]
 }
 
 pub fn App.play(edit self) {
@@ -211,7 +204,7 @@ pub fn App.practice(edit self) {
     chosen: from.next_canoe(),
     replay: none,
     is_practice: true,
-    previous_best: @best(),
+    kept_try: @best(),
   }
 }
 
@@ -219,7 +212,7 @@ pub fn App.practice(edit self) {
 pub fn App.retry(edit self) {
   claim @day == season.deal(@seed, @number).day and @phase is :briefing and not @is_practice
 
-  self = App { ..App.new(@seed, @number), earlier: copy @earlier, previous_best: @best() }
+  self = App { ..App.new(@seed, @number), earlier: copy @earlier, kept_try: @best() }
 }
 
 pub fn App.can_go_on(self) -> Bool {

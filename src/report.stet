@@ -2,8 +2,7 @@
 import ./day { Tally }
 import ./season { Outcome }
 
-pub fn verdict(outcome: Outcome, is_ended_early: Bool = false) -> Text {
-  tally = outcome.tally
+pub fn verdict(tally: Tally, score_to_match: Int, is_ended_early: Bool = false) -> Text {
   haul = if tally.aboard > 0 {
     left = tally.aboard.with_noun("basket", "baskets")
     if is_ended_early {
@@ -17,7 +16,7 @@ pub fn verdict(outcome: Outcome, is_ended_early: Bool = false) -> Text {
     "Every basket is on the beach."
   }
 
-  "{haul} {praise(tally.coins, outcome.score_to_match)}"
+  "{haul} {praise(tally.coins, score_to_match)}"
 }
 
 fn praise(coins: Int, score_to_match: Int) -> Str {

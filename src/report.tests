@@ -15,13 +15,15 @@ test "the ledger lists each day and adds them up" {
   ]
 }
 
-expect verdict(first) == "Every basket is on the beach. You beat the old lookout!"
-expect verdict(second) == "Night has fallen with 9 baskets still at sea. The crews are muttering."
+expect verdict(first.tally, 185) == "Every basket is on the beach. You beat the old lookout!"
 
-expect verdict(Outcome { ..first, tally: Tally { landed: 18, lost: 1, coins: 180 } })
+expect verdict(second.tally, 293)
+  == "Night has fallen with 9 baskets still at sea. The crews are muttering."
+
+expect verdict(Tally { landed: 18, lost: 1, coins: 180 }, 185)
   == "The breakers took 1 basket. The old lookout nods."
 
-expect verdict(Outcome { ..first, tally: Tally { landed: 18, aboard: 1, coins: 180 } })
+expect verdict(Tally { landed: 18, aboard: 1, coins: 180 }, 185)
   == "Night has fallen with 1 basket still at sea. The old lookout nods."
 
 test "a day that I've ended early says what I left, if I left anything" {
@@ -31,8 +33,7 @@ test "a day that I've ended early says what I left, if I left anything" {
     (Tally { landed: 19, coins: 170 }, "Every basket is on the beach."),
   )
 
-  expect verdict(Outcome { ..first, tally }, is_ended_early: true)
-    == "{words} The old lookout nods."
+  expect verdict(tally, 185, is_ended_early: true) == "{words} The old lookout nods."
 }
 
 test praise {

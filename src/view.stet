@@ -177,8 +177,8 @@ fn paused(edit app: App) {
 fn evening(edit app: App) {
   is_last = app.number == season.last_day
   dialog(if is_last { "The season is over" } else { "The end of day {app.number}" }, () => {
-    ui.text(report.verdict(app.this_try(), app.day.is_ended_early))
-    if app.standing_best() is some(best) {
+    ui.text(report.verdict(app.day.tally(), app.score_to_match, app.day.is_ended_early))
+    if not app.is_new_best() and app.best() is some(best) {
       ui.text(report.best_stands(app.day.tally(), best, app.is_practice))
     }
 
