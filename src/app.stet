@@ -185,18 +185,22 @@ pub fn App.control_replay(edit self, control: Control) {
 
 pub fn App.close_replay(edit self) { @replay = none }
 
-// Takes over from the moment that the look back shows. Today's result is set aside first.
+// Takes over from the moment that the look back shows, and keeps today's result.
 pub fn App.practice(edit self) {
-  require @replay is some(open) and open.can_take_over()
+  claim if old @replay is some(open) and open.can_take_over() {
+    @is_practice
+      and @phase is :playing
+      and @day == (old @day).as_at(open.moment)
+      and @chosen is some(index)
+      and index < @day.canoes.size
+      and @day.canoes[index].stage is :waiting
+      and not @day.is_over()
+  } else {
+    self == old self
+  }
 
-  claim @is_practice and @phase is :playing
-  claim old @replay is some(open) and @day == (old @day).as_at(open.moment)
-  claim @chosen is some(index)
-    and index < @day.canoes.size
-    and @day.canoes[index].stage is :waiting
-    and not @day.is_over()
-
-  from = @replay else panic("no look back is open")
+  from = @replay else return
+  if not from.can_take_over() { return }
   self = App {
     ..self,
     day: from.shown(),

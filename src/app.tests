@@ -29,3 +29,16 @@ test "the season's results have each day once, however often it was tried" {
     if number < season.last_day { app.next_day() }
   }
 }
+
+test "a practice needs an open look back, at a moment when a canoe is waiting" {
+  var app = App.new(7, 1)
+  app.play_carelessly()
+  if each(false, true) {
+    app.look_back()
+    app.control_replay(:skip(150))
+  }
+
+  before = copy app
+  app.practice()
+  expect app == before
+}
