@@ -24,41 +24,35 @@ pub type App {
   // What today's result was when the try or the practice on the screen began.
   kept_try: Tally? = none,
 }
-  // Whatever has been pressed, the sea and the score to match are the ones that the seed dealt.
-  claim @day.sea == season.deal(@seed, @number).day.sea
-  claim @score_to_match == season.deal(@seed, @number).score_to_match
+  // The day
+  //
+  // Whatever has been pressed, its sea, its baskets and its score to match are the seed's.
   claim every method { @seed == old @seed }
-  // Only going on to the next day changes the season's earlier results.
-  claim every method except [next_day] { @number == old @number and @earlier == old @earlier }
+  claim @day.sea == season.deal(@seed, @number).day.sea
+  claim baskets(@day) == baskets(season.deal(@seed, @number).day)
+  claim @score_to_match == season.deal(@seed, @number).score_to_match
   // Only the clock, a signal and ending it touch a day that's under way.
   claim every method except [tick, signal, end_day, retry, next_day, practice] { @day == old @day }
-  // A try is finished only when its day is over, and today's result is the best such try.
-  claim if @phase is :evening { @day.is_over() }
+
+  // The evening, and early ends
+  //
+  // No evening finds a canoe crossing, or one waiting in daylight unless I've ended that very day.
+  claim if @phase is :evening { @day.is_over() and cuts_no_canoe_short(@day) }
+  claim if @day.is_ended_early { @phase is :evening }
+  claim every method except [end_day] {
+    if @day.is_ended_early { @day == old @day }
+  }
+
+  // Results
+  //
+  // Today's is the best try that has reached its evening.
   claim every method except [next_day] {
     has_just_finished = @phase is :evening and old @phase is not :evening and not @is_practice
     @best()
       == if has_just_finished { better((old self).best(), @day.tally()) } else { (old self).best() }
   }
-  // No evening finds a canoe crossing, or one waiting in daylight unless I've ended that very day.
-  claim if @phase is :evening {
-    every boat in @day.canoes {
-      boat.stage is not :crossing(_)
-        and (boat.stage is not :waiting or @day.now >= sea.dusk or @day.is_ended_early)
-    }
-  }
-  claim if @day.is_ended_early { @phase is :evening }
-  claim every method except [end_day] {
-    if @day.is_ended_early { @day == old @day }
-  }
-  // A look back is of the day that has just ended, and a practice is of one that has a result.
-  claim if @replay is some(open) { @phase is :evening and open.tried == @day }
-  claim if @is_practice { @kept_try is not none }
-  // Nothing that opens, happens in or leaves a look back or a practice changes any result.
-  claim every method {
-    if (old self).is_studying() or @is_studying() { @outcomes() == (old self).outcomes() }
-  }
-  // A practice only ends with a day that starts from its morning, and a try never becomes one.
-  claim every method except [retry, next_day, practice] { @is_practice == old @is_practice }
+  // Only going on to the next day changes the earlier days'.
+  claim every method except [next_day] { @number == old @number and @earlier == old @earlier }
   // Nothing takes a finished day's row away, or lowers its coins.
   claim every method {
     every i in 0..(old self).finished_days() {
@@ -72,7 +66,26 @@ pub type App {
     counts_all(outcome.tally, season.deal(@seed, outcome.number).day)
   }
   claim if @kept_try is some(tally) { counts_all(tally, season.deal(@seed, @number).day) }
-  claim baskets(@day) == baskets(season.deal(@seed, @number).day)
+
+  // Looking back, and practice
+  //
+  // A look back is of the day that has just ended, and a practice is of one that has a result.
+  claim if @replay is some(open) { @phase is :evening and open.tried == @day }
+  claim if @is_practice { @kept_try is not none }
+  // A practice only ends with a day that starts from its morning, and a try never becomes one.
+  claim every method except [retry, next_day, practice] { @is_practice == old @is_practice }
+  // Nothing that opens, happens in or leaves a look back or a practice changes any result.
+  claim every method {
+    if (old self).is_studying() or @is_studying() { @outcomes() == (old self).outcomes() }
+  }
+
+// Whether no canoe is crossing, and any that's waiting was left by dusk or by an early end.
+spec fn cuts_no_canoe_short(today: Day) -> Bool {
+  every boat in today.canoes {
+    boat.stage is not :crossing(_)
+      and (boat.stage is not :waiting or today.now >= sea.dusk or today.is_ended_early)
+  }
+}
 
 // The try with more coins, or on a tie, the earlier one.
 spec fn better(earlier: Tally?, later: Tally) -> Tally? {
@@ -244,15 +257,9 @@ pub fn App.tick(edit self) {
     self == old self
   }
 
-  // The clock sends no canoe in, and never ends the day on one that could still come home.
+  // The clock sends no canoe in.
   claim every i in 0..@day.canoes.size {
     if old @day.canoes[i].stage is :waiting { @day.canoes[i].stage is :waiting }
-  }
-
-  claim if old @phase is :playing and @phase is :evening {
-    every boat in @day.canoes {
-      boat.stage is not :crossing(_) and (boat.stage is not :waiting or @day.now >= sea.dusk)
-    }
   }
 
   if @phase is not :playing { return }

@@ -60,7 +60,8 @@ pub fn Replay.apply(edit self, control: Control) {
 }
 
 pub fn Replay.shown(self) -> Day {
-  // Day's own claims say that this is the day as it was then.
+  // This repeats the body, but no other claim ties what a look back shows to `as_at`, which Day's
+  // claims prove to be the day as it was. A quicker way, such as a cache, would have to meet it.
   claim result == @tried.as_at(@moment)
 
   @tried.as_at(@moment)
