@@ -13,8 +13,6 @@ pub const names = ["Tern", "Petrel", "Gannet", "Heron", "Pelican"]
 // How long a spill or a landing stays in the status line.
 const news_ticks = 3 * ticks_per_second
 
-const day_is_over = "The day is over."
-
 const plain = Style {}
 const muted = Style { dim: true }
 const good = Style { color: :green, bold: true }
@@ -123,20 +121,24 @@ fn latest_news(today: Day) -> Run? {
 
 // What the status line says when there's no call and no news.
 fn prompt(today: Day, chosen: Size?, sight: Sight) -> Text {
+  proved require not today.is_ended_early
+
   index = chosen else return "Every canoe has had its signal."
   match today.refusal(index) {
     none if sight is :coached => "Lookout: Not yet. Watch the floats for a lull."
     none => "{names[index]} is watching for your signal."
     some(:gap_in_use) => "{names[index]} must wait: the gap takes one canoe at a time."
-    some(:ended_early) => day_is_over
     some(:too_dark) => "It's too dark for {names[index]} to see a signal."
     some(:already_signaled) => "{names[index]} has had its signal."
+    some(:ended_early) => panic("an ended day has no prompt")
   }
 }
 
 // A lull can outlast a piece of news, so the lookout's call goes beside it and doesn't replace it.
 pub fn status(today: Day, chosen: Size?, sight: Sight) -> List<Run> {
-  if today.is_ended_early { return [Run { text: day_is_over }] }
+  // This outranks the news too, and doesn't depend on which canoe is chosen, if any.
+  if today.is_ended_early { return [Run { text: "The day is over." }] }
+
   news = latest_news(today)
   if sight is :coached and chosen is some(next) and lookout.calls(today, next) {
     call = Run {

@@ -32,9 +32,24 @@ pub fn put_white_water(edit frame: Frame, column: Int, row: Int) {
 // blocks and not backgrounds, so that a terminal without colors shows the same shape.
 pub fn fill_column(edit frame: Frame, column: Int, level: Int, color: Color) {
   for row in 0..frame.rows {
-    filled = (level - 8 * (frame.rows - 1 - row)).clamp(0, 8)
-    frame.put(column, row, eighths[filled], on_sky(color))
+    frame.put(column, row, eighths[eighths_below(frame, row, level)], on_sky(color))
   }
+}
+
+// Does the same with white water. Its shade only comes as a whole cell, so the part-filled one on
+// top is a plain block of foam.
+pub fn fill_with_white_water(edit frame: Frame, column: Int, level: Int) {
+  for row in 0..frame.rows {
+    match eighths_below(frame, row, level) {
+      8 => put_white_water(edit frame, column, row)
+      filled => frame.put(column, row, eighths[filled], on_sky(foam))
+    }
+  }
+}
+
+// How much of a row is below a level.
+fn eighths_below(frame: Frame, row: Int, level: Int) -> Int {
+  (level - 8 * (frame.rows - 1 - row)).clamp(0, 8)
 }
 
 // The row that a level falls in.

@@ -152,7 +152,7 @@ fn crew(boat: Canoe, now: Int) -> Str {
 fn draw_canoe(edit frame: Frame, today: Day, index: Size, distance: Int, color: Color) {
   middle = column_of(frame, distance)
   row = paint.row_of(frame, water_level(frame, today, middle) + 3)
-  draw_afloat(
+  draw_figure(
     edit frame,
     today,
     middle - 2,
@@ -160,12 +160,12 @@ fn draw_canoe(edit frame: Frame, today: Day, index: Size, distance: Int, color: 
     crew(today.canoes[index], today.now),
     paint.foam,
   )
-  draw_afloat(edit frame, today, middle - 2, row, "◥███◤", color)
+  draw_figure(edit frame, today, middle - 2, row, "◥███◤", color)
   frame.put(middle, row, "{index + 1}", Style { color: paint.sky, background: color, bold: true })
 }
 
 // Draws each character that isn't a space against the water or the sky, whichever is behind it.
-fn draw_afloat(edit frame: Frame, today: Day, left: Int, row: Int, text: Str, color: Color) {
+fn draw_figure(edit frame: Frame, today: Day, left: Int, row: Int, text: Str, color: Color) {
   for offset, glyph in text.char_list() {
     if glyph == ' ' { continue }
     is_under = row >= paint.row_of(frame, water_level(frame, today, left + offset) - 3)
@@ -179,7 +179,7 @@ fn draw_spill(edit frame: Frame, today: Day, spill: Spill) {
   for basket in 0..spill.baskets {
     column = column_of(frame, spill.distance) - 3 - 2 * basket
     row = paint.row_of(frame, water_level(frame, today, column))
-    draw_afloat(edit frame, today, column, row, "●", paint.gold)
+    draw_figure(edit frame, today, column, row, "●", paint.gold)
   }
 }
 
@@ -194,7 +194,7 @@ fn draw_signaler(edit frame: Frame, today: Day) {
   }
 
   for row, line in figure {
-    draw_afloat(
+    draw_figure(
       edit frame,
       today,
       column - 2,

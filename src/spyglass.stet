@@ -119,16 +119,10 @@ fn draw_log(edit frame: Frame, waters: Sea, now: Int) {
   for column in 0..frame.columns {
     crest = crests.get(column) else Crest { height: 0, breaks: false }
     level = max(log_level(frame, crest.height), 1)
-    paint.fill_column(
-      edit frame,
-      column,
-      level,
-      if crest.breaks { paint.foam } else { paint.water },
-    )
     if crest.breaks {
-      for row in frame.rows - level / 8..frame.rows {
-        paint.put_white_water(edit frame, column, row)
-      }
+      paint.fill_with_white_water(edit frame, column, level)
+    } else {
+      paint.fill_column(edit frame, column, level, paint.water)
     }
 
     paint.mark_limit(edit frame, column, log_level(frame, waters.tide.limit(now)), above: level)

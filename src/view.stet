@@ -96,7 +96,7 @@ fn playing(edit app: App, is_behind: Bool) {
     if ui.is_pressed(:char(digit)) { app.choose(index) }
   }
 
-  // q is next to 1 and 2, so it takes a second press to end a day.
+  // q is next to 1 and 2, so here it only pauses, and it takes a second press to quit.
   if ui.is_pressed(:char('p'), help: "pause") or ui.is_pressed(:char('q'), help: "quit") {
     app.pause()
   }
