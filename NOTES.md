@@ -36,6 +36,7 @@ These are the ones that neither SPEC.md nor README.md gives.
 
 ### Tries and results
 - Trying a day again doesn't ask first.
+- The lookout looks for her next call once her last canoe has cleared the gap. To match her score, I can take canoes with the same load in either order.
 - The ledgers' "Lookout" column is the score to match. On a tie with her, the verdict is "You matched the old lookout!"
 - If no try of the day has finished, leaving prints the one that's under way as far as it got, and no row for a day that's at its briefing.
 - The evening's verdict, the header and the cards are about the try that was just played, and the ledger has the day's result. When an earlier try stays, even on a tie, the evening adds "This try made 160 coins. Your best, 180, stands."
@@ -44,6 +45,7 @@ These are the ones that neither SPEC.md nor README.md gives.
 
 ### Ending a day early
 - e is listed after r, as "end the day", and doesn't ask first.
+- The day ends at the moment of the pause, or if any canoes are crossing, when the last of them lands.
 - While any canoe has been signaled and hasn't landed, even one that's past the bar, the pause says "Ending the day won't stop a canoe that's crossing." above its keys, in a try or a practice.
 - The verdict has "You left 4 baskets at sea." in place of "Night has fallen with 4 baskets still at sea.", even if it's dark by then. The status line says only "The day is over."
 - Its look back ends where the try did, but the safe spells and the timeline run until dusk. A practice can take over even from the try's last moment, and isn't cut short.

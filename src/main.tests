@@ -225,6 +225,20 @@ test "a try that's given up doesn't replace a finished one, even if it has earne
   expect printed_rows() == ["1 A gentle swell {row}"]
 }
 
+test "the first day in README.md prints what it shows, at either end of her first call" {
+  run_as_written()
+  Env.arguments = ["--seed", "20"]
+  type_try(1s, [each(100ms, 9.8s)])
+  Stdin.after(30s, "peq")
+  expect main() == 0
+  expect Stdout.out.ends_with("""
+    Waiting Beyond the Breakers, seed 20
+    Day                  Landed     Lost   Aboard    Coins  Lookout
+    1 A gentle swell          8        0       10       80      172
+
+    """)
+}
+
 test "a day that I've ended early is printed" {
   run_as_written()
   Env.arguments = ["--seed", "20"]
